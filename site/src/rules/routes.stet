@@ -27,10 +27,13 @@ pub fn route(tunnels: [Tunnel], start: Size, goal: Size) -> List<Size>? {
     walk.first() == start and walk.last() == goal and is_open_walk(tunnels, walk)
   }
 
-  var walks: List<List<Size>> = [[start]], tried: Size = 0
-  while tried < walks.size {
+  var walks: List<List<Size>> = [[start]]
+
+  // Each tunnel leads to at most one new chamber, which limits how many walks there can be.
+  for tried in 0..=tunnels.size {
     invariant every walk in walks { walk.first() == start and is_open_walk(tunnels, walk) }
 
+    if tried >= walks.size { break }
     walk = copy walks[tried]
     here = walk[walk.size - 1]
     if here == goal { return walk }
@@ -40,8 +43,6 @@ pub fn route(tunnels: [Tunnel], start: Size, goal: Size) -> List<Size>? {
       next = far_end(tunnel, here) else continue
       if not walks.any(other => other.last() == next) { walks.push(walk + [next]) }
     }
-
-    tried += 1
   }
 
   none

@@ -1,0 +1,16 @@
+import ./heat { Tunnel }
+import ./larva { Growth, Larva }
+import ./nest { Nest }
+
+// The east door, chambers at 22°, 20° and 15°, and the spring, all in a row. The spring's tunnel
+// is plugged, and there's a larva in the first chamber and one in the last.
+pub fn burrow(upper: Growth, lower: Growth) -> Nest {
+  tunnels: List<Tunnel> = [
+    Tunnel { from: :door(:east), to: 0 },
+    Tunnel { from: :chamber(0), to: 1 },
+    Tunnel { from: :chamber(1), to: 2 },
+    Tunnel { from: :spring, to: 2, is_plugged: true },
+  ]
+  brood: List<Larva> = [Larva { chamber: 0, growth: upper }, Larva { chamber: 2, growth: lower }]
+  Nest.at_dawn([22, 20, 15], tunnels, brood) else panic("the burrow is sound")
+}
