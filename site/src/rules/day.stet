@@ -1,0 +1,126 @@
+// A day in the nest, from dawn until now. A forecast is a Day too, one that runs on to its end.
+import ./nest { Move, Nest }
+import ./sun { last_turn }
+
+// `nests[n]` is the nest after n turns, and `moves[n]` leads from it to the next.
+pub type Day { pub readonly nests: List<Nest>, pub readonly moves: List<Move> }
+  claim @nests.size == @moves.size + 1
+  claim every turn in 0..@moves.size {
+    @nests[turn].refusal(@moves[turn]) is none
+      and @nests[turn + 1] == @nests[turn].after(@moves[turn])
+  }
+
+pub fn Day.new(take dawn: Nest) -> Day { Day { nests: [dawn], moves: [] } }
+
+pub fn Day.turn(self) -> Size { @moves.size }
+
+pub fn Day.now(self) -> read Nest { @nests[@moves.size] }
+
+// Returns false if the move isn't allowed.
+pub fn Day.play(edit self, move: Move) -> Bool {
+  claim result == (old @now().refusal(move) is none)
+  claim if result {
+    @moves == old @moves + [move] and @nests[..@moves.size] == old @nests
+  } else {
+    identical(self, old self)
+  }
+
+  if @now().refusal(move) is not none { return false }
+  next = @now().after(move)
+  @nests.push(next)
+  @moves.push(move)
+  true
+}
+
+// The day after these moves, or none if one of them isn't allowed.
+pub fn Day.followed_by(take self, moves: [Move]) -> Day? {
+  for move in moves {
+    if not @play(move) { return none }
+  }
+
+  self
+}
+
+pub fn Day.rewind(edit self, turn: Size) {
+  require turn <= @turn()
+  claim @nests == (old @nests)[..turn + 1] and @moves == (old @moves)[..turn]
+
+  @nests.truncate(turn + 1)
+  @moves.truncate(turn)
+}
+
+// The whole day, if this move is made now and the nest is then left alone.
+pub fn Day.forecast(self, move: Move) -> Day {
+  require @now().refusal(move) is none
+  claim result.now().is_over()
+  claim goes_on_with(self, move, result)
+
+  var future = self
+  _ = future.play(move)
+  while not future.now().is_over() {
+    invariant goes_on_with(self, move, future)
+    decreases last_turn - future.now().turn
+
+    _ = future.play(:wait)
+  }
+
+  future
+}
+
+// Whether `later` is what comes of making this move in `day`, and then only waiting.
+spec fn goes_on_with(day: Day, move: Move, later: Day) -> Bool {
+  later.nests[0] == day.nests[0]
+    and later.turn() > day.turn()
+    and (every turn in 0..later.turn() {
+      later.moves[turn]
+        == (if turn < day.turn() {
+          day.moves[turn]
+        } else if turn == day.turn() {
+          move
+        } else {
+          :wait
+        })
+    })
+}
+
+// Whoever makes a move, and then waits for any number of turns, finds the nest just as the forecast
+// for that move had it: every temperature, every plug and every larva.
+pub proof fn forecast_comes_true(day: Day, move: Move, later: Day) {
+  require day.now().refusal(move) is none and goes_on_with(day, move, later)
+  claim day.forecast(move).nests.get(later.turn()) == later.now()
+
+  same_moves_same_nest(day.forecast(move), later, min(day.forecast(move).turn(), later.turn()))
+}
+
+proof fn same_moves_same_nest(one: Day, other: Day, turn: Size) {
+  require turn <= one.turn() and turn <= other.turn() and one.nests[0] == other.nests[0]
+  require every earlier in 0..turn { one.moves[earlier] == other.moves[earlier] }
+  claim one.nests[turn] == other.nests[turn]
+
+  if turn > 0 { same_moves_same_nest(one, other, turn - 1) }
+}
+
+pub fn Day.hatch_turn(self, larva: Size) -> Size? {
+  @nests.find_where(nest => nest.brood[larva].has_hatched())
+}
+
+pub fn Day.first_hatch_turn(self) -> Size? { @nests.find_where(nest => nest.any_hatched()) }
+
+pub fn Day.is_won(self) -> Bool {
+  // Every larva is mature now, and none was on any turn before.
+  claim result
+    == (@now().brood.all(larva => larva.growth >= 24)
+      and (every turn in 0..@turn() { @nests[turn].brood.all(larva => larva.growth < 24) }))
+
+  @now().all_hatched() and not @nests[..@turn()].any(nest => nest.any_hatched())
+}
+
+// How much a larva grew on a turn.
+pub fn Day.gain(self, larva: Size, turn: Size) -> Int {
+  require 1 <= turn <= @turn()
+
+  @nests[turn].brood[larva].growth - @nests[turn - 1].brood[larva].growth
+}
+
+// Waiting is free, so only carrying and shifting count.
+pub fn count_moves(moves: [Move]) -> Size { moves.count(move => move != :wait) }
