@@ -1,0 +1,24 @@
+.game {
+  display: grid;
+  grid-template: "stage masthead" auto "stage panel" minmax(0, 1fr) / minmax(0, 1fr) 27rem;
+  height: 100dvh;
+}
+
+.stage { grid-area: stage; min-height: 0; }
+.masthead { grid-area: masthead; display: flex; align-items: center; padding: 0.75rem 0.75rem 0.5rem 1.25rem; }
+h1 { margin: 0 auto 0 0; color: var(--primary-text); font-size: 1.4rem; white-space: nowrap; }
+
+.panel {
+  grid-area: panel;
+  display: flex;
+  flex-direction: column;
+  gap: 0.9rem;
+  padding: 0.25rem 1.25rem 1rem;
+  overflow-y: auto;
+}
+
+@media (width < 900px) {
+  .game { grid-template: "masthead" "stage" "panel" / minmax(0, 1fr); height: auto; }
+  .masthead { padding: 0.4rem 0.4rem 0.4rem 0.9rem; }
+  .panel { padding: 0.75rem 0.9rem 1.5rem; }
+}

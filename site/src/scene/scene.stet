@@ -1,0 +1,90 @@
+// The cutaway picture of the mound.
+import ../brood
+import ../point { Point }
+import ../puzzles/mounds { Mound }
+import ../rules/larva { climate }
+import ../rules/nest { Nest }
+import ../rules/sun { Door, spring_heat }
+import ./chambers { Cave, Thermometer }
+import ./creatures { Creature }
+import ./earth { Earth, Water }
+import ./layout { course, door_mouth }
+import ./sky { Sky }
+import ./tunnels { Bore, Flow, Plug, Wall }
+
+// `next` is the forecast for the coming turn. Once the day is over, it's the same as `now`.
+pub view Scene(mound: Mound, now: Nest, next: Nest) {
+  <svg
+    class="scene"
+    viewBox="0 0 {layout.width} {layout.height}"
+    role="group"
+    aria-label="The nest"
+  >
+    <Sky turn={now.turn}/>
+    <Earth/>
+    <g aria-hidden="true">
+      <Tunnels mound={mound} now={now} next={next}/>
+      <Outdoors now={now} next={next}/>
+      for index, chamber in mound.chambers key index {
+        <At class="chamber" point={chamber.center}>
+          <Cave name={chamber.name} heat={now.heat[index]} is_empty={now.occupant(index) is none}/>
+          <Thermometer now={now.heat[index]} next={next.heat[index]} transform="translate(0 -49)"/>
+        </At>
+      }
+      for index, larva in now.brood key index {
+        <Resident index={index} point={mound.chambers[larva.chamber].center} now={now} next={next}/>
+      }
+    </g>
+  </svg>
+}
+
+view At(point: Point, children: view(), ...g) {
+  <g transform="translate({point.x} {point.y})" ...>children()</g>
+}
+
+view Tunnels(mound: Mound, now: Nest, next: Nest) {
+  for index in 0..mound.tunnels.size { <Wall course={course(mound, index)}/> }
+  for index in 0..mound.tunnels.size { <Bore course={course(mound, index)}/> }
+  for index, tunnel in next.tunnels key index {
+    way = course(mound, index)
+    if not now.is_over() {
+      <Flow course={way} units={tunnel.flow(now.heat, next.turn)}/>
+    }
+    if now.tunnels[index].is_plugged { <At class="plug" point={way.middle()}><Plug/></At> }
+  }
+}
+
+view Outdoors(now: Nest, next: Nest) {
+  for door in Door.all {
+    <At class="door" point={door_mouth(door).toward(Point(450, 480), -0.085)}>
+      <Thermometer now={door.heat(now.turn)} next={door.heat(next.turn)} transform="scale(0.88)"/>
+    </At>
+  }
+  <Water/>
+  <text class="spring" x="450" y={layout.water_level + 21.0}>"Cold spring, {spring_heat}°"</text>
+}
+
+view Resident(index: Size, point: Point, now: Nest, next: Nest) {
+  larva = now.brood[index]
+
+  <At
+    class="resident"
+    point={point}
+    style.--larva={brood.color(index)}
+    style.--phase="{-index * 700}ms"
+  >
+    <Creature larva={larva}/>
+    <g class="tag">
+      <rect x="-52" y="-12" width="104" height="24" rx="12"/>
+      <text>
+        {brood.name(index)}
+        if not larva.has_hatched() { <tspan class="size">" {larva.growth}"</tspan> }
+        if not larva.has_hatched() and not now.is_over() {
+          <tspan class="gain climate-{climate(next.heat[next.brood[index].chamber]).name}">
+            " +{next.brood[index].growth - larva.growth}"
+          </tspan>
+        }
+      </text>
+    </g>
+  </At>
+}
