@@ -1,3 +1,4 @@
+import ./panel/controls { Controls }
 import ./scene/scene { Scene }
 import ./session
 
@@ -5,10 +6,10 @@ view Page() {
   <main class="game dark">
     <header class="masthead"><h1>"All Hatch Together"</h1></header>
     <div class="stage">
-      <Scene mound={session.puzzle.mound} now={session.now} next={session.next}/>
+      <Scene/>
     </div>
     <div class="panel">
-      <button class="primary" on.click={session.play_turn()}>"Wait a turn"</button>
+      <Controls/>
     </div>
   </main>
 }

@@ -3,6 +3,7 @@ import math { pi }
 import ../point { Point }
 import ../puzzles/mounds { Mound }
 import ../rules/sun { Door, last_turn }
+import ../spots { Spot }
 
 pub const width = 900.0
 pub const height = 790.0
@@ -51,3 +52,10 @@ pub fn Course.middle(self) -> Point {
 }
 
 pub fn Course.degrees(self) -> F64 { (@end.y - @start.y).atan2(@end.x - @start.x) * 180.0 / pi }
+
+pub fn center_of(mound: Mound, spot: Spot) -> Point {
+  match spot {
+    :chamber(index) => mound.chambers[index].center
+    :tunnel(index) => course(mound, index).middle()
+  }
+}

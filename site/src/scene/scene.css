@@ -11,6 +11,8 @@
 .scene :global(:is(text, tspan)) { dominant-baseline: central; }
 .spring { fill: #cfeaff; font-size: calc(16px * var(--label-scale)); font-weight: 500; }
 
+.preview { opacity: 0.65; }
+
 .tag { translate: 0 42px; scale: var(--label-scale); font-size: 15px; }
 .tag rect { fill: #1d1008; stroke: var(--larva); stroke-width: 2; }
 .tag text { fill: var(--larva); }

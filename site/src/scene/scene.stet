@@ -3,17 +3,20 @@ import ../brood
 import ../point { Point }
 import ../puzzles/mounds { Mound }
 import ../rules/larva { climate }
-import ../rules/nest { Nest }
+import ../rules/nest { Move, Nest }
 import ../rules/sun { Door, spring_heat }
+import ../session
 import ./chambers { Cave, Thermometer }
 import ./creatures { Creature }
 import ./earth { Earth, Water }
-import ./layout { course, door_mouth }
+import ./layout { center_of, course, door_mouth }
 import ./sky { Sky }
+import ./targets { Targets }
 import ./tunnels { Bore, Flow, Plug, Wall }
 
-// `next` is the forecast for the coming turn. Once the day is over, it's the same as `now`.
-pub view Scene(mound: Mound, now: Nest, next: Nest) {
+pub view Scene() {
+  (mound, now, next) = (session.puzzle.mound, session.now, session.next)
+
   <svg
     class="scene"
     viewBox="0 0 {layout.width} {layout.height}"
@@ -34,7 +37,9 @@ pub view Scene(mound: Mound, now: Nest, next: Nest) {
       for index, larva in now.brood key index {
         <Resident index={index} point={mound.chambers[larva.chamber].center} now={now} next={next}/>
       }
+      <Ghost/>
     </g>
+    <Targets/>
   </svg>
 }
 
@@ -62,6 +67,26 @@ view Outdoors(now: Nest, next: Nest) {
   }
   <Water/>
   <text class="spring" x="450" y={layout.water_level + 21.0}>"Cold spring, {spring_heat}°"</text>
+}
+
+// A faint copy of what's in hand, in the spot where it's being tried.
+view Ghost() {
+  spot = session.aim else return
+
+  <At class="preview" point={center_of(session.puzzle.mound, spot)}>
+    <Load move={session.planned}/>
+  </At>
+}
+
+// The larva or the plug that a move takes from one spot to another.
+view Load(move: Move) {
+  match move {
+    :carry(larva, _) => <g style.--larva={brood.color(larva)}>
+      <Creature larva={session.now.brood[larva]}/>
+    </g>
+    :shift(_, _) => <Plug/>
+    :wait => {}
+  }
 }
 
 view Resident(index: Size, point: Point, now: Nest, next: Nest) {

@@ -24,8 +24,8 @@ pub view Flow(course: Course, units: Int) {
   </g>
 }
 
-pub view Plug(...g) {
-  <g ...>
+pub view Plug() {
+  <g>
     <path class="clod" d="M-22 -6 L-13 -19 L4 -22 L19 -13 L23 4 L13 19 L-5 22 L-20 12Z"/>
     <path class="crumbs" d="M-10 -7 l3 -2 M7 -10 l2 1 M11 5 l-1 3 M-6 10 l-3 -1 M0 0 h1"/>
   </g>

@@ -1,0 +1,80 @@
+import test_tabs { css, open_blank_tab, open_tab }
+import ./playing { move, pass, prompt, residents, thermometers, turn }
+
+with test_tabs
+
+test "pointing at a chamber forecasts the carry, and a click makes it" {
+  tab = open_tab("/")
+  tab.click("Pip in the West porch")
+  expect tab.count(css(".target.open")) == 3
+  tab.hover("Cellar")
+  expect residents(tab)[0] == "Pip 13 +0"
+  tab.hover("East porch")
+  expect residents(tab)[0] == "Pip 13 +3" and turn(tab) == 0
+  tab.click("East porch")
+  expect residents(tab) == ["Pip 16 +3", "Moss 19 +1", "Bea 20 +1"] and turn(tab) == 1
+  expect tab.is_visible("Pip in the East porch") and tab.count(css(".target.open")) == 0
+}
+
+test "pointing away goes back to the forecast for waiting" {
+  tab = open_tab("/")
+  tab.click("Pip in the West porch")
+  tab.hover("East porch")
+  tab.hover(css("h1"))
+  expect residents(tab)[0] == "Pip 13 +1"
+  pass(tab, 1)
+  expect residents(tab)[0] == "Pip 14 +1" and tab.count(css(".target.open")) == 0
+}
+
+test "a finger's first tap only shows the forecast" {
+  tab = open_blank_tab()
+  tab.add_touch_screen()
+  tab.visit("/")
+  tab.tap("Pip in the West porch")
+  tab.tap("Cellar")
+  tab.tap("Attic")
+  expect residents(tab)[0] == "Pip 13 +2" and turn(tab) == 0
+  tab.tap(each("Attic", "Carry Pip to the Attic"))
+  expect tab.is_visible("Pip in the Attic") and turn(tab) == 1
+}
+
+test "a carry can be made with the keyboard" {
+  tab = open_tab("/")
+  tab.press_in("Bea in the Pantry", "enter")
+  tab.press("tab")
+  expect tab.is_focused("Cellar") and residents(tab)[2] == "Bea 19 +0"
+  tab.press("space")
+  expect tab.is_visible("Bea in the Cellar")
+}
+
+test "a larva can be put back, or swapped for another, without a turn passing" {
+  tab = open_tab("/")
+  tab.click("Pip in the West porch")
+  tab.click("Moss in the Hall")
+  expect prompt(tab).starts_with("Where should Moss go?")
+  tab.click("Moss in the Hall")
+  expect prompt(tab) == "Pick up a larva, or let a turn pass." and turn(tab) == 0
+}
+
+test "a click that does nothing says why" {
+  tab = open_tab("/")
+  tab.click("Attic")
+  expect prompt(tab) == "That chamber is empty. Pick up a larva first."
+  move(tab, "Pip in the West porch", "The top door")
+  expect prompt(tab) == "Larvae go in chambers, and plugs go in tunnels." and turn(tab) == 0
+  pass(tab, 5)
+  tab.click("Moss in the Hall")
+  expect prompt(tab) == "That one has hatched, and won't be carried."
+}
+
+test "Undo takes back a turn and empties the hand, and Restart goes back to dawn" {
+  tab = open_tab("/")
+  at_dawn = (residents(tab), thermometers(tab))
+  move(tab, "Pip in the West porch", "Attic")
+  pass(tab, 2)
+  tab.click("Moss in the Hall")
+  tab.click("Undo")
+  expect turn(tab) == 2 and tab.count(css(".target.open")) == 0
+  tab.click("Restart")
+  expect (residents(tab), thermometers(tab)) == at_dawn and tab.is_disabled("Undo")
+}

@@ -1,0 +1,27 @@
+// A move is made by choosing two spots: one to lift something from, and one to set it down in.
+import ./rules/nest { Move, Nest }
+
+pub type Spot = chamber(Size) | tunnel(Size)
+
+pub fn can_lift(nest: Nest, spot: Spot) -> Bool {
+  if nest.is_over() { return false }
+  match spot {
+    :chamber(chamber) =>
+      nest.occupant(chamber) is some(larva) and not nest.brood[larva].has_hatched()
+    :tunnel(tunnel) => nest.tunnels[tunnel].is_plugged
+  }
+}
+
+// The move that these spots ask for, whether or not it's allowed.
+pub fn move_between(nest: Nest, from: Spot, to: Spot) -> Move? {
+  match (from, to) {
+    (:chamber(start), :chamber(end)) => :carry(try nest.occupant(start), end)
+    (:tunnel(start), :tunnel(end)) => :shift(start, end)
+    else => none
+  }
+}
+
+pub fn allowed_move(nest: Nest, from: Spot?, to: Spot?) -> Move? {
+  move = try move_between(nest, try from, try to)
+  if nest.refusal(move) is none { move } else { none }
+}

@@ -1,0 +1,70 @@
+// What the page says about moves, and about the spots that they're made between.
+import ./brood
+import ./puzzles/mounds { Mound }
+import ./rules/nest { Move, Nest, Refusal }
+import ./spots { Spot, move_between }
+
+pub fn tunnel_name(mound: Mound, index: Size) -> Text {
+  tunnel = mound.tunnels[index]
+  match tunnel.from {
+    :door(door) => "{door.name} door"
+    :spring => "spring tunnel"
+    :chamber(start) => "{mound.chambers[start].name}–{mound.chambers[tunnel.to].name} tunnel"
+  }
+}
+
+pub fn move_name(mound: Mound, move: Move) -> Text {
+  match move {
+    :wait => "Wait a turn"
+    :carry(larva, to) => "Carry {brood.name(larva)} to the {mound.chambers[to].name}"
+    :shift(_, to) => "Plug the {tunnel_name(mound, to)}"
+  }
+}
+
+pub fn spot_name(mound: Mound, nest: Nest, spot: Spot) -> Text {
+  match spot {
+    :chamber(index) => {
+      name = mound.chambers[index].name
+      if nest.occupant(index) is some(larva) { "{brood.name(larva)} in the {name}" } else { name }
+    }
+    :tunnel(index) if nest.tunnels[index].is_plugged => "Plug in the {tunnel_name(mound, index)}"
+    :tunnel(index) => "The {tunnel_name(mound, index)}"
+  }
+}
+
+// What the player can do next.
+pub fn prompt(nest: Nest, held: Spot?) -> Text {
+  if held is some(:chamber(chamber)) and nest.occupant(chamber) is some(larva) {
+    "Where should {brood.name(larva)} go? Try a marked chamber, and watch the forecast."
+  } else if held is not none {
+    "Where should the plug go? Try a marked tunnel, and watch the forecast."
+  } else if nest.tunnels.any(tunnel => tunnel.is_plugged) {
+    "Pick up a larva or a plug, or let a turn pass."
+  } else {
+    "Pick up a larva, or let a turn pass."
+  }
+}
+
+// Why nothing came of choosing this spot.
+pub fn objection(nest: Nest, held: Spot?, spot: Spot) -> Text {
+  if nest.is_over() { return explain(:day_over) }
+  from = held else return match spot {
+    :chamber(chamber) if nest.occupant(chamber) is not none => explain(:hatched)
+    :chamber(_) => "That chamber is empty. Pick up a larva first."
+    :tunnel(_) => explain(:no_plug)
+  }
+
+  move =
+    move_between(nest, from, spot) else return "Larvae go in chambers, and plugs go in tunnels."
+  explain(nest.refusal(move) else :unknown)
+}
+
+table explain(refusal: Refusal) -> Str {
+  :day_over => "The day is over."
+  :unknown  => "That can't be done."
+  :hatched  => "That one has hatched, and won't be carried."
+  :occupied => "That chamber is taken."
+  :cut_off  => "A plug blocks the way to that chamber."
+  :no_plug  => "There's no plug in that tunnel to pick up."
+  :plugged  => "That tunnel is plugged already."
+}
