@@ -3,6 +3,11 @@
 @palette { color: #f2b441; gray: warm }
 
 :root {
+  --background: #1f140e;
+  --card: #2b1d14;
+  --popover: #2b1d14;
+  --border: #4a3525;
+  --font-size: 15px;
   --radius: 0.7rem;
   --font-heading: "Iowan Old Style", "Palatino Linotype", Palatino, Georgia, serif;
 }

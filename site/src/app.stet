@@ -1,4 +1,5 @@
 import ./panel/controls { Controls }
+import ./panel/forecast { Forecast, Legend }
 import ./scene/scene { Scene }
 import ./session
 
@@ -9,6 +10,12 @@ view Page() {
       <Scene/>
     </div>
     <div class="panel">
+      <hgroup>
+        <h2>{session.puzzle.title}</h2>
+        <p>{session.puzzle.lesson}</p>
+      </hgroup>
+      <Forecast/>
+      <Legend/>
       <Controls/>
     </div>
   </main>

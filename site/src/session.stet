@@ -55,6 +55,11 @@ fn lift(spot: Spot) {
 }
 
 pub fn put_down() {
+  run_day.stop()
+  empty_hand()
+}
+
+fn empty_hand() {
   @held = none
   @aim = none
   @remark = none
@@ -73,4 +78,12 @@ pub fn rewind(turn: Size) {
 
 pub fn undo() {
   if @day.turn() > 0 { rewind(@day.turn() - 1) }
+}
+
+// Waits out the rest of the day. Anything else that the player does stops it.
+pub action run_day() {
+  skip if running
+
+  empty_hand()
+  while @day.play(:wait) { await sleep(550ms) }
 }

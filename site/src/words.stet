@@ -1,6 +1,7 @@
 // What the page says about moves, and about the spots that they're made between.
 import ./brood
 import ./puzzles/mounds { Mound }
+import ./rules/day { Day }
 import ./rules/nest { Move, Nest, Refusal }
 import ./spots { Spot, move_between }
 
@@ -33,11 +34,15 @@ pub fn spot_name(mound: Mound, nest: Nest, spot: Spot) -> Text {
 }
 
 // What the player can do next.
-pub fn prompt(nest: Nest, held: Spot?) -> Text {
+pub fn prompt(nest: Nest, held: Spot?, forecast: Day) -> Text {
   if held is some(:chamber(chamber)) and nest.occupant(chamber) is some(larva) {
     "Where should {brood.name(larva)} go? Try a marked chamber, and watch the forecast."
   } else if held is not none {
     "Where should the plug go? Try a marked tunnel, and watch the forecast."
+  } else if forecast.is_won() {
+    "They're lined up. Let the day run, and watch them hatch."
+  } else if nest.any_hatched() {
+    "Hatching began too soon. Undo, or let the day run to see the growth chart."
   } else if nest.tunnels.any(tunnel => tunnel.is_plugged) {
     "Pick up a larva or a plug, or let a turn pass."
   } else {
@@ -67,4 +72,26 @@ table explain(refusal: Refusal) -> Str {
   :cut_off  => "A plug blocks the way to that chamber."
   :no_plug  => "There's no plug in that tunnel to pick up."
   :plugged  => "That tunnel is plugged already."
+}
+
+// What a forecast takes for granted.
+pub fn premise(mound: Mound, move: Move) -> Text {
+  match move {
+    :wait => "If you leave the nest alone"
+    :carry(larva, to) =>
+      "If you carry {brood.name(larva)} to the {mound.chambers[to].name}, then wait"
+    :shift(_, to) => "If you plug the {tunnel_name(mound, to)}, then wait"
+  }
+}
+
+// How a forecast day ends.
+pub fn verdict(day: Day) -> Text {
+  if day.is_won() { return "All hatch together on turn {day.turn()}!" }
+  first = day.first_hatch_turn() else return "Nobody hatches by dusk."
+  left_behind = day.now().brood.count(larva => not larva.has_hatched())
+  if left_behind > 0 {
+    return "Hatching starts on turn {first}, and {left_behind} won't make it by dusk."
+  }
+
+  "Hatching is spread from turn {first} to turn {day.turn()}."
 }

@@ -4,14 +4,33 @@ import ../session
 import ../words
 
 pub view Controls() {
+  is_settled = session.planned == :wait and (session.forecast.is_won() or session.now.any_hatched())
+
   <div class="controls">
     <p role="status" class.remark={session.remark is not none}>
-      {session.remark else words.prompt(session.now, session.held)}
+      {session.remark else words.prompt(session.now, session.held, session.forecast)}
     </p>
     <div class="buttons">
-      <button class="primary" disabled={session.now.is_over()} on.click={session.play_turn()}>
+      <button
+        class="play"
+        class.primary={not is_settled}
+        disabled={session.now.is_over()}
+        on.click={session.play_turn()}
+      >
         <Icon name={icons.sun}/>{words.move_name(session.puzzle.mound, session.planned)}
       </button>
+      if session.planned == :wait {
+        <button
+          class.primary={is_settled}
+          on.click={if session.run_day.running { session.put_down() } else { session.run_day() }}
+        >
+          if session.run_day.running {
+            <Icon name={icons.pause}/>"Pause"
+          } else {
+            <Icon name={icons.fast_forward}/>"Let the day run"
+          }
+        </button>
+      }
     </div>
     <div class="buttons">
       <button disabled={session.day.turn() == 0} on.click={session.undo()}>

@@ -1,6 +1,6 @@
 // The nest at one moment, and the turn that takes it to the next.
 import ./heat { Heat, Tunnel, can_dig, gain, seep }
-import ./larva { Larva }
+import ./larva { Climate, Larva, climate }
 import ./routes { route }
 import ./sun { Turn, last_turn }
 
@@ -46,6 +46,8 @@ pub fn Nest.at_dawn(
 pub fn Nest.occupant(self, chamber: Size) -> Size? {
   @brood.find_where(larva => larva.chamber == chamber)
 }
+
+pub fn Nest.climate_of(self, larva: Size) -> Climate { climate(@heat[@brood[larva].chamber]) }
 
 pub fn Nest.any_hatched(self) -> Bool { @brood.any(larva => larva.has_hatched()) }
 

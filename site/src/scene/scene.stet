@@ -2,7 +2,6 @@
 import ../brood
 import ../point { Point }
 import ../puzzles/mounds { Mound }
-import ../rules/larva { climate }
 import ../rules/nest { Move, Nest }
 import ../rules/sun { Door, spring_heat }
 import ../session
@@ -105,7 +104,7 @@ view Resident(index: Size, point: Point, now: Nest, next: Nest) {
         {brood.name(index)}
         if not larva.has_hatched() { <tspan class="size">" {larva.growth}"</tspan> }
         if not larva.has_hatched() and not now.is_over() {
-          <tspan class="gain climate-{climate(next.heat[next.brood[index].chamber]).name}">
+          <tspan class="gain climate-{next.climate_of(index).name}">
             " +{next.brood[index].growth - larva.growth}"
           </tspan>
         }

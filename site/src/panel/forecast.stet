@@ -1,0 +1,60 @@
+// Each larva's day as a row of turns: those that it has had, and then those that are forecast.
+import icons { Icon }
+import ../brood
+import ../rules/day { Day }
+import ../rules/larva { Climate, maturity }
+import ../rules/sun { last_turn }
+import ../session
+import ../words
+
+pub view Forecast() {
+  day = session.forecast
+
+  <section class="forecast" class.together={day.is_won()} aria-label="Forecast">
+    <h3>{words.premise(session.puzzle.mound, session.planned)}</h3>
+    <p class="verdict" aria-live="polite">{words.verdict(day)}</p>
+    <div class="lane ruler" aria-hidden="true">
+      <span class="who">"Turn"</span>
+      for turn in 1..=last_turn {
+        <span class.coming={turn == session.day.turn() + 1}>{turn}</span>
+      }
+    </div>
+    <ul>
+      for larva in 0..session.now.brood.size { <Lane day={day} larva={larva}/> }
+    </ul>
+  </section>
+}
+
+view Lane(day: Day, larva: Size) {
+  hatch_turn = day.hatch_turn(larva)
+
+  <li class="lane" style.--larva={brood.color(larva)}>
+    <span class="who">
+      <b>{brood.name(larva)}</b>
+      <small>" {min(session.now.brood[larva].growth, maturity)}/{maturity}"</small>
+    </span>
+    for turn in 1..=(hatch_turn else last_turn) {
+      if turn == hatch_turn {
+        <span class="hatch" role="img" aria-label="hatches on turn {turn}">
+          <Icon name={icons.bug}/>
+        </span>
+      } else {
+        <span
+          class="step climate-{day.nests[turn].climate_of(larva).name}"
+          class.done={turn <= session.day.turn()}
+          aria-hidden="true"
+        >
+          {day.gain(larva, turn)}
+        </span>
+      }
+    }
+  </li>
+}
+
+pub view Legend() {
+  <ul class="legend" aria-label="Growth in a turn">
+    for climate in Climate.all {
+      <li class="climate-{climate.name}"><b>"+{climate.pace}"</b>" {climate.range}"</li>
+    }
+  </ul>
+}

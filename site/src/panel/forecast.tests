@@ -1,0 +1,53 @@
+import test_tabs { BrowserTab, css, open_tab, wait }
+import ../playing { move, pass, prompt, turn }
+
+with test_tabs
+
+fn lane(tab: BrowserTab, row: Int) -> Text {
+  steps = tab.texts(css("li.lane:nth-child({row}) .step")).join("")
+  hatch = css("li.lane:nth-child({row}) .hatch")
+  if tab.count(hatch) == 0 { steps } else { "{steps} {tab.name_of(hatch)}" }
+}
+
+test "the forecast follows the move that's being tried" {
+  tab = open_tab("/")
+  expect tab.is_visible("If you leave the nest alone")
+  expect tab.is_visible("Hatching is spread from turn 5 to turn 8.")
+  expect lane(tab, 1) == "1111122 hatches on turn 8" and lane(tab, 2) == "1111 hatches on turn 5"
+
+  tab.click("Pip in the West porch")
+  tab.hover("Cellar")
+  expect tab.is_visible("Hatching starts on turn 5, and 1 won't make it by dusk.")
+  expect lane(tab, 1) == "000000000000"
+
+  tab.hover("Attic")
+  expect tab.is_visible("If you carry Pip to the Attic, then wait")
+  expect tab.is_visible("All hatch together on turn 5!")
+  expect lane(tab, 1) == "2223 hatches on turn 5"
+}
+
+test "turns are filled in as they pass" {
+  tab = open_tab("/")
+  move(tab, "Pip in the West porch", "Attic")
+  pass(tab, 1)
+  expect tab.texts(css(".step.done")) == ["2", "2", "1", "1", "1", "1"]
+  expect tab.texts(css("li .who")) == ["Pip 17/24", "Moss 20/24", "Bea 21/24"]
+  expect tab.texts(css(".coming")) == ["3"] and prompt(tab).starts_with("They're lined up.")
+}
+
+test "the day runs by itself until the player steps in" {
+  tab = open_tab("/")
+  tab.click("Let the day run")
+  wait(600ms)
+  expect turn(tab) == 2
+  (control, expected) = each(("Pause", 2), ("Moss in the Hall", 2), ("Undo", 1), ("Wait a turn", 3))
+  tab.click(control)
+  wait(5s)
+  expect turn(tab) == expected
+}
+
+test "an early hatching is pointed out" {
+  tab = open_tab("/")
+  pass(tab, 5)
+  expect prompt(tab).starts_with("Hatching began too soon.")
+}
