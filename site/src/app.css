@@ -1,6 +1,6 @@
 .game {
   display: grid;
-  grid-template: "stage masthead" auto "stage panel" minmax(0, 1fr) / minmax(0, 1fr) 27rem;
+  grid-template: "stage masthead" auto "stage panel" minmax(0, 1fr) / minmax(0, 1fr) clamp(26rem, 35vw, 36rem);
   height: 100dvh;
 }
 

@@ -1,5 +1,7 @@
+import widgets/tooltips
 import ./panel/controls { Controls }
 import ./panel/forecast { Forecast, Legend }
+import ./panel/nests { Heading, NestLinks }
 import ./scene/scene { Scene }
 import ./session
 
@@ -10,13 +12,12 @@ view Page() {
       <Scene/>
     </div>
     <div class="panel">
-      <hgroup>
-        <h2>{session.puzzle.title}</h2>
-        <p>{session.puzzle.lesson}</p>
-      </hgroup>
+      <NestLinks/>
+      <Heading/>
       <Forecast/>
       <Legend/>
       <Controls/>
     </div>
+    <tooltips.Tooltips/>
   </main>
 }

@@ -1,12 +1,15 @@
 // The game that's being played.
-import ./puzzles/campaign { levels }
-import ./rules/day { Day }
+import router
+import ./progress
+import ./puzzles/catalog { PuzzleId }
+import ./rules/day { Day, count_moves }
 import ./rules/nest { Move }
 import ./spots { Spot, allowed_move, can_lift }
 import ./words
 
-pub var puzzle = levels[0]
-pub var day = Day(levels[0].dawn)
+pub var id = catalog.first
+pub var puzzle = catalog.first.puzzle()
+pub var day = Day(@puzzle.dawn)
 
 // Where the larva or the plug that's in hand came from, and where it's being tried.
 pub var held: Spot? = none
@@ -23,6 +26,24 @@ pub live forecast = if @now.is_over() { @day } else { @day.forecast(@planned) }
 
 // The nest after the coming turn. Once the day is over, it's the same as `now`.
 pub live next = @forecast.nests.get(@day.turn() + 1) else @now
+
+// The address says which nest is open, so that links and Back both work.
+task follow_address {
+  restart on router.url
+
+  if catalog.parse(router.query("nest") else "") is some(wanted) {
+    open(wanted)
+  } else {
+    router.replace("?nest={(progress.last_played() else catalog.first).slug()}")
+  }
+}
+
+fn open(wanted: PuzzleId) {
+  put_down()
+  @id = wanted
+  @puzzle = wanted.puzzle()
+  @day = Day(@puzzle.dawn).followed_by(progress.moves_so_far(wanted)) else Day(@puzzle.dawn)
+}
 
 pub fn can_drop(spot: Spot) -> Bool { allowed_move(@now, @held, spot) is not none }
 
@@ -68,12 +89,19 @@ fn empty_hand() {
 pub fn play_turn() {
   move = @planned
   put_down()
-  _ = @day.play(move)
+  advance(move)
+}
+
+fn advance(move: Move) {
+  if not @day.play(move) { return }
+  progress.keep_place(@id, @day.moves)
+  if @day.is_won() { progress.record_win(@id, count_moves(@day.moves)) }
 }
 
 pub fn rewind(turn: Size) {
   put_down()
   @day.rewind(turn)
+  progress.keep_place(@id, @day.moves)
 }
 
 pub fn undo() {
@@ -85,5 +113,8 @@ pub action run_day() {
   skip if running
 
   empty_hand()
-  while @day.play(:wait) { await sleep(550ms) }
+  while not @now.is_over() {
+    advance(:wait)
+    await sleep(550ms)
+  }
 }

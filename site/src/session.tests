@@ -78,3 +78,28 @@ test "Undo takes back a turn and empties the hand, and Restart goes back to dawn
   tab.click("Restart")
   expect (residents(tab), thermometers(tab)) == at_dawn and tab.is_disabled("Undo")
 }
+
+test "shifting a plug changes the temperatures just as was forecast" {
+  tab = open_tab("/?nest=3")
+  expect thermometers(tab) == ["22°20°", "22°25°", "19°", "18°", "16°", "12°"]
+  tab.click("Plug in the west door")
+  tab.hover("The east door")
+  expect thermometers(tab) == ["22°20°", "22°21°", "19°18°", "18°", "16°", "12°"]
+  expect tab.texts(css(".heat-flow")) == ["2", "1", "1", "1", "1"]
+  tab.click("The east door")
+  expect thermometers(tab).map(it => it[..2].to_int() else 0) == [20, 21, 18, 18, 16, 12]
+  expect tab.is_visible("Plug in the east door") and tab.is_visible("The west door")
+}
+
+test "a larva can't be carried past a plug" {
+  tab = open_tab("/?nest=8")
+  move(tab, "Bea in the Pantry", "Attic")
+  expect prompt(tab) == "A plug blocks the way to that chamber." and turn(tab) == 0
+}
+
+test "a larva with nowhere to go says so" {
+  (nest, larva) = each((8, "Bea in the Pantry"), (6, "Bea in the West porch"))
+  tab = open_tab("/?nest={nest}")
+  tab.click(larva)
+  expect prompt(tab) == "Bea has no open way to an empty chamber. Try shifting a plug."
+}

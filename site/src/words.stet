@@ -36,6 +36,10 @@ pub fn spot_name(mound: Mound, nest: Nest, spot: Spot) -> Text {
 // What the player can do next.
 pub fn prompt(nest: Nest, held: Spot?, forecast: Day) -> Text {
   if held is some(:chamber(chamber)) and nest.occupant(chamber) is some(larva) {
+    if not nest.allowed_moves().any(move => move is :carry(carried, _) and carried == larva) {
+      return "{brood.name(larva)} has no open way to an empty chamber. Try shifting a plug."
+    }
+
     "Where should {brood.name(larva)} go? Try a marked chamber, and watch the forecast."
   } else if held is not none {
     "Where should the plug go? Try a marked tunnel, and watch the forecast."

@@ -1,4 +1,5 @@
 // The nest at one moment, and the turn that takes it to the next.
+import json { Json }
 import ./heat { Heat, Tunnel, can_dig, gain, seep }
 import ./larva { Climate, Larva, climate }
 import ./routes { route }
@@ -6,6 +7,7 @@ import ./sun { Turn, last_turn }
 
 // Larvae, chambers and tunnels are known by their positions in the nest's lists.
 pub type Move = wait | carry(larva: Size, to: Size) | shift(from: Size, to: Size)
+pub Move is Json
 
 pub type Refusal = day_over | unknown | hatched | occupied | cut_off | no_plug | plugged
 
@@ -134,4 +136,19 @@ fn Nest.rearranged(take self, move: Move) -> Nest {
   }
 
   self
+}
+
+// Every move that can be made now, starting with waiting.
+pub fn Nest.allowed_moves(self) -> List<Move> {
+  var moves: List<Move> = [:wait]
+  for larva in 0..@brood.size {
+    for chamber in 0..@heat.size { moves.push(:carry(larva, chamber)) }
+  }
+
+  for from, tunnel in @tunnels {
+    if not tunnel.is_plugged { continue }
+    for to in 0..@tunnels.size { moves.push(:shift(from, to)) }
+  }
+
+  moves.filter(move => @refusal(move) is none)
 }

@@ -29,7 +29,11 @@ pub view Scene() {
       <Outdoors now={now} next={next}/>
       for index, chamber in mound.chambers key index {
         <At class="chamber" point={chamber.center}>
-          <Cave name={chamber.name} heat={now.heat[index]} is_empty={now.occupant(index) is none}/>
+          <Cave
+            name={chamber.name}
+            heat={now.heat[index]}
+            is_empty={now.occupant(index) is none and next.occupant(index) is none}
+          />
           <Thermometer now={now.heat[index]} next={next.heat[index]} transform="translate(0 -49)"/>
         </At>
       }

@@ -1,0 +1,28 @@
+header { display: grid; grid-template-columns: 1fr auto; gap: 0.2rem 0.5rem; align-items: baseline; }
+h2 { margin: 0; font: 700 1.35rem var(--font-heading); }
+p { grid-column: 1 / -1; margin: 0; color: var(--muted-foreground); }
+.score { color: var(--primary-text); font-size: 0.85rem; }
+
+nav { display: flex; gap: 3px; }
+
+a {
+  display: grid;
+  flex: 1;
+  place-items: center;
+  align-content: center;
+  min-height: 2.7rem;
+  border: 1px solid transparent;
+  border-radius: 0.5rem;
+  background: var(--card);
+  color: var(--foreground);
+  font-weight: 600;
+  text-decoration: none;
+}
+
+a:hover { border-color: var(--border); }
+a[aria-current] { border-color: var(--primary); color: var(--primary-text); }
+a .stars { font-size: 0.55rem; }
+
+.stars, .stars span { display: inline-flex; color: #5d4634; }
+.stars :global(svg) { width: 1em; height: 1em; fill: currentColor; }
+.stars .earned { color: #ffd45e; }

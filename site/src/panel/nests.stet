@@ -1,0 +1,41 @@
+// The heading of the nest that's being played, and the links to the others.
+import icons { Icon }
+import ../progress
+import ../puzzles/campaign { levels }
+import ../rules/day { count_moves }
+import ../session
+
+pub view Heading() {
+  <header>
+    <h2>{session.puzzle.title}</h2>
+    <span class="score">
+      "{count_moves(session.day.moves).with_noun("move", "moves")} · par {session.puzzle.par()}"
+    </span>
+    if not session.now.is_over() { <p>{session.puzzle.lesson}</p> }
+  </header>
+}
+
+pub view NestLinks() {
+  <nav aria-label="Nests">
+    for index, level in levels key index {
+      number = index + 1
+      <a
+        href="?nest={number}"
+        aria-label="Nest {number}"
+        aria-current={if session.id == :level(number) { "page" }}
+        data-tip={level.title}
+      >
+        {number}
+        <Stars count={progress.best(:level(number)).map(moves => level.stars(moves)) else 0}/>
+      </a>
+    }
+  </nav>
+}
+
+pub view Stars(count: Int) {
+  <span class="stars" role="img" aria-label="{count} of 3 stars">
+    for star in 1..=3 {
+      <span class.earned={star <= count}><Icon name={icons.star}/></span>
+    }
+  </span>
+}

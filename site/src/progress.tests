@@ -1,0 +1,75 @@
+import test_tabs { BrowserTab, css, open_tab }
+import ./playing { move, pass, residents, turn }
+
+with test_tabs
+
+fn stars(tab: BrowserTab, nest: Int) -> Text { tab.name_of(css("nav a:nth-child({nest}) .stars")) }
+
+test "a link opens its nest at dawn with an empty hand, and Back returns" {
+  tab = open_tab("/")
+  pass(tab, 1)
+  tab.click("Pip in the West porch")
+  tab.click("Nest 4")
+  expect tab.texts(css("h2")) == ["Cold Feet"] and turn(tab) == 0
+  expect tab.count(css(".target.open")) == 0 and tab.is_visible("0 moves · par 2")
+  tab.back()
+  expect tab.texts(css("h2")) == ["The Laggard"]
+}
+
+test "an address that names no nest opens the first" {
+  tab = open_tab("/?nest={each("0", "11", "-1", "queen", "")}")
+  expect tab.texts(css("h2")) == ["The Laggard"]
+}
+
+test "a later visit picks up where the last left off" {
+  tab = open_tab("/?nest=2")
+  move(tab, "Moss in the Hall", "Cellar")
+  pass(tab, 2)
+  tab.click("Undo")
+  later = open_tab("/")
+  expect residents(later) == residents(tab) and turn(later) == 2
+  expect later.is_visible("1 move · par 1")
+}
+
+test "saved moves that can't be played are dropped" {
+  tab = open_tab("/")
+  move(tab, "Pip in the West porch", "Cellar")
+  saved = tab.stored(:local, "bookmark") else panic("nothing was saved")
+  tab.store(:local, "bookmark", each(saved.replace("5", "55"), "nonsense"))
+  tab.reload()
+  expect turn(tab) == 0 and tab.is_visible("Pip in the West porch")
+}
+
+test "only a win earns stars, and a worse one takes none away" {
+  tab = open_tab("/")
+  pass(tab, 8)
+  expect stars(tab, 1) == "0 of 3 stars"
+
+  tab.click("Restart")
+  win_with_a_detour(tab)
+  expect stars(tab, 1) == "2 of 3 stars"
+
+  tab.click("Restart")
+  move(tab, "Pip in the West porch", "Attic")
+  pass(tab, 4)
+  tab.click("Restart")
+  win_with_a_detour(tab)
+  tab.reload()
+  expect stars(tab, 1) == "3 of 3 stars" and stars(tab, 2) == "0 of 3 stars"
+}
+
+fn win_with_a_detour(tab: BrowserTab) {
+  move(tab, "Pip in the West porch", "East porch")
+  move(tab, "Pip in the East porch", "Attic")
+  pass(tab, 3)
+}
+
+test "two tabs that play at once keep their own games, and both their wins" {
+  (one, other) = (open_tab("/?nest=1"), open_tab("/?nest=2"))
+  move(one, "Pip in the West porch", "Attic")
+  move(other, "Moss in the Hall", "West porch")
+  pass(other, 6)
+  pass(one, 4)
+  pass(other, 1)
+  expect stars(one, 1) == "3 of 3 stars" and stars(one, 2) == "3 of 3 stars"
+}
