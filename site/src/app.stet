@@ -2,6 +2,7 @@ import widgets/tooltips
 import ./panel/controls { Controls }
 import ./panel/forecast { Forecast, Legend }
 import ./panel/nests { Heading, NestLinks }
+import ./results/results { Results }
 import ./scene/scene { Scene }
 import ./session
 
@@ -14,9 +15,13 @@ view Page() {
     <div class="panel">
       <NestLinks/>
       <Heading/>
-      <Forecast/>
-      <Legend/>
-      <Controls/>
+      if session.now.is_over() {
+        <Results day={session.day}/>
+      } else {
+        <Forecast/>
+        <Legend/>
+        <Controls/>
+      }
     </div>
     <tooltips.Tooltips/>
   </main>

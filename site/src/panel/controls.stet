@@ -11,12 +11,7 @@ pub view Controls() {
       {session.remark else words.prompt(session.now, session.held, session.forecast)}
     </p>
     <div class="buttons">
-      <button
-        class="play"
-        class.primary={not is_settled}
-        disabled={session.now.is_over()}
-        on.click={session.play_turn()}
-      >
+      <button class.primary={not is_settled} on.click={session.play_turn()}>
         <Icon name={icons.sun}/>{words.move_name(session.puzzle.mound, session.planned)}
       </button>
       if session.planned == :wait {

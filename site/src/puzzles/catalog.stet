@@ -22,3 +22,9 @@ pub fn PuzzleId.puzzle(self) -> Puzzle {
     :level(number) => levels[number - 1]
   }
 }
+
+pub fn PuzzleId.following(self) -> PuzzleId? {
+  match self {
+    :level(number) => if number < levels.size { :level(number + 1) } else { none }
+  }
+}

@@ -1,0 +1,53 @@
+import test_tabs { BrowserTab, css, open_tab }
+import ../playing { move, pass, turn }
+
+with test_tabs
+
+fn line(tab: BrowserTab, name: Str) -> Text? {
+  tab.attribute(css("[data-larva={name}] polyline"), "points")
+}
+
+test "a win is charted, with every line ending at maturity" {
+  tab = open_tab("/")
+  move(tab, "Pip in the West porch", "Attic")
+  pass(tab, 4)
+  expect tab.is_visible("All 3 hatched together on turn 5!")
+  expect tab.name_of(css(".outcome .stars")) == "3 of 3 stars"
+
+  // Pip grew 13, 15, 17, 19, 22 and 25, and the axis has 15 pixels to a unit.
+  expect tab.texts(css("text.level")) == ["12", "16", "20", "24"]
+  expect line(tab, "Pip") == "34,191 108,161 182,131 256,101 330,56 404,26"
+  expect line(tab, "Bea") == "34,101 108,86 182,71 256,56 330,41 404,26"
+  expect tab.count(css("[data-larva=Pip] .climate-hot")) == 2
+  expect tab.texts(css(".move")) == ["carry"]
+  expect tab.attribute(css(".move"), "transform") == "translate(34 0)"
+
+  tab.click("Next nest")
+  expect tab.texts(css("h2")) == ["The Early Bird"] and turn(tab) == 0
+}
+
+test "a loss shows where each larva gained and lost ground" {
+  tab = open_tab("/")
+  move(tab, "Pip in the West porch", "East porch")
+  move(tab, "Pip in the East porch", "Cellar")
+  pass(tab, 10)
+  expect tab.is_visible("2 of 3 hatched on turn 5, without the rest.")
+  expect tab.count(css(".outcome .stars")) == 0 and not tab.is_visible("Next nest")
+  expect tab.texts(css(".stories li")) == [
+    "Pip gained ground in the East porch on turn 1, and lost ground in the Cellar on turns 2–5.",
+    "Moss gained ground in the Hall on turns 2–5, and lost ground in the Hall on turn 1.",
+    "Bea gained ground in the Pantry on turns 2–4, and lost ground in the Pantry on turn 1.",
+  ]
+
+  // Bea's line stops where she hatched, while Pip's runs on until dusk.
+  expect line(tab, "Bea") == "34,101 65,86 96,71 127,56 157,41 188,26"
+  expect tab.count(css("[data-larva=Pip] circle")) == 12
+
+  // In thirds, Pip trailed by 11, 7, 9, 11, 13 and 16, and the axis has 5 pixels to a third.
+  tab.click("Ahead or behind")
+  expect tab.texts(css("text.level")) == ["-6", "-3", "0", "3", "6"]
+  expect line(tab, "Pip") == "34,171 108,151 182,161 256,171 330,181 404,196"
+
+  tab.click("Undo")
+  expect turn(tab) == 11 and tab.is_visible("Wait a turn")
+}
