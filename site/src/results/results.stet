@@ -7,11 +7,13 @@ import ../panel/nests { Stars }
 import ../rules/day { Day, count_moves }
 import ../session
 import ./chart { Chart, growth_plot, lead_plot }
+import ./diary { Diary }
 import ./standings { Stretch, stretches }
 
 table Report | label: Str {
   growth     | "Growth"
   lead       | "Ahead or behind"
+  diary      | "Turn by turn"
 }
 
 pub view Results(day: Day) {
@@ -33,6 +35,7 @@ pub view Results(day: Day) {
       match @report {
         :growth => <Chart day={day} plot={growth_plot(day)}/>
         :lead => <Chart day={day} plot={lead_plot(day)}/>
+        :diary => <Diary day={day}/>
       }
       <Legend/>
     </tabs.Panel>

@@ -51,3 +51,17 @@ test "a loss shows where each larva gained and lost ground" {
   tab.click("Undo")
   expect turn(tab) == 11 and tab.is_visible("Wait a turn")
 }
+
+test "the diary lists each turn, and goes back to any of them" {
+  tab = open_tab("/")
+  move(tab, "Pip in the West porch", "East porch")
+  move(tab, "Pip in the East porch", "Attic")
+  pass(tab, 3)
+  tab.click("Turn by turn")
+  expect tab.texts(css("td.wrap"))[..3]
+    == ["Carry Pip to the East porch", "Carry Pip to the Attic", "Wait a turn"]
+  expect tab.texts(css("td:nth-child(3)")) == ["+3", "+2", "+2", "+3", "+3"]
+  expect tab.texts(css(".hatching")) == ["+3", "+2", "+1"]
+  tab.click("Play turn 2 again")
+  expect turn(tab) == 1 and tab.is_visible("Pip in the East porch")
+}
