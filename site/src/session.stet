@@ -1,15 +1,17 @@
 // The game that's being played.
 import router
 import ./progress
+import ./puzzles/advice { Adviser }
 import ./puzzles/catalog { PuzzleId }
 import ./rules/day { Day, count_moves }
 import ./rules/nest { Move }
-import ./spots { Spot, allowed_move, can_lift }
+import ./spots { Spot, allowed_move, can_lift, ends_of }
 import ./words
 
 pub var id = catalog.first
 pub var puzzle = catalog.first.puzzle()
 pub var day = Day(@puzzle.dawn)
+var adviser = Adviser(@puzzle)
 
 // Where the larva or the plug that's in hand came from, and where it's being tried.
 pub var held: Spot? = none
@@ -42,6 +44,7 @@ fn open(wanted: PuzzleId) {
   put_down()
   @id = wanted
   @puzzle = wanted.puzzle()
+  @adviser = Adviser(@puzzle)
   @day = Day(@puzzle.dawn).followed_by(progress.moves_so_far(wanted)) else Day(@puzzle.dawn)
 }
 
@@ -116,5 +119,17 @@ pub action run_day() {
   while not @now.is_over() {
     advance(:wait)
     await sleep(550ms)
+  }
+}
+
+// Sets up the next move toward a win, and leaves it for the player to make.
+pub fn hint() {
+  if @now.is_over() { return }
+  put_down()
+  advice = @adviser.advise(@day)
+  @remark = words.hint(@puzzle.mound, @day.turn(), advice)
+  if advice is :play(move, _) and ends_of(@now, move) is some((from, to)) {
+    @held = from
+    @aim = to
   }
 }

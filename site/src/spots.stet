@@ -25,3 +25,12 @@ pub fn allowed_move(nest: Nest, from: Spot?, to: Spot?) -> Move? {
   move = try move_between(nest, try from, try to)
   if nest.refusal(move) is none { move } else { none }
 }
+
+// The spots that a move goes from and to.
+pub fn ends_of(nest: Nest, move: Move) -> (Spot, Spot)? {
+  match move {
+    :wait => none
+    :carry(larva, to) => (:chamber(nest.brood[larva].chamber), :chamber(to))
+    :shift(from, to) => (:tunnel(from), :tunnel(to))
+  }
+}

@@ -1,5 +1,6 @@
 // What the page says about moves, and about the spots that they're made between.
 import ./brood
+import ./puzzles/advice { Advice }
 import ./puzzles/mounds { Mound }
 import ./rules/day { Day }
 import ./rules/nest { Move, Nest, Refusal }
@@ -98,4 +99,14 @@ pub fn verdict(day: Day) -> Text {
   }
 
   "Hatching is spread from turn {first} to turn {day.turn()}."
+}
+
+pub fn hint(mound: Mound, turn: Size, advice: Advice) -> Text {
+  match advice {
+    :play(:wait, 0) => "There's nothing left to do but let the day run."
+    :play(move, 0) => "{move_name(mound, move)}, and then let the day run."
+    :play(move, more) => "{move_name(mound, move)}. You'll need {more.with_noun("more move", "more moves")} after that."
+    :go_back(earlier) => "The nurses can't see a way from here. "
+      + "They know one if you undo {(turn - earlier).with_noun("turn", "turns")}."
+  }
 }

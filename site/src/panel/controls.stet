@@ -34,6 +34,7 @@ pub view Controls() {
       <button disabled={session.day.turn() == 0} on.click={session.rewind(0)}>
         <Icon name={icons.sunrise}/>"Restart"
       </button>
+      <button on.click={session.hint()}><Icon name={icons.lightbulb}/>"Hint"</button>
     </div>
   </div>
 }

@@ -1,4 +1,5 @@
 import ../rules/day { Day }
+import ../rules/nest { Nest }
 
 test "each level is won by its solution" {
   level = levels[each(0..levels.size)]
@@ -22,4 +23,18 @@ test "each level's brood hatches apart if it's left alone" {
 test "par earns three stars, and up to two more moves earn two" {
   expect levels[3].par() == 2
   expect [1, 2, 3, 4, 5].map(moves => levels[3].stars(moves)) == [3, 3, 2, 2, 1]
+}
+
+test "no level can be won in fewer moves than its par" {
+  set_time_limit(300s)
+  for level in levels { expect not can_win(level.dawn, level.par() - 1) }
+  expect can_win(levels[3].dawn, levels[3].par())
+}
+
+// Tries every way of making at most this many moves.
+fn can_win(nest: Nest, moves: Int) -> Bool {
+  if nest.is_over() or nest.any_hatched() { return nest.all_hatched() }
+  if moves == 0 { return can_win(nest.after(:wait), 0) }
+  nest.allowed_moves()
+    .any(move => can_win(nest.after(move), if move == :wait { moves } else { moves - 1 }))
 }

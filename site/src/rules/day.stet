@@ -67,6 +67,10 @@ pub fn Day.forecast(self, move: Move) -> Day {
   future
 }
 
+pub fn Day.left_alone(self) -> Day {
+  if @now().is_over() { self } else { @forecast(:wait) }
+}
+
 // Whether `later` is what comes of making this move in `day`, and then only waiting.
 spec fn goes_on_with(day: Day, move: Move, later: Day) -> Bool {
   later.nests[0] == day.nests[0]

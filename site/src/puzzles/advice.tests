@@ -1,0 +1,45 @@
+import test_tabs { css, open_tab }
+import ../playing { move, pass, prompt, turn }
+import ./campaign { levels }
+
+test "after a stray first move, following the hints still wins" {
+  set_time_limit(120s)
+  level = levels[each(0..levels.size)]
+  var day = Day(level.dawn), adviser = Adviser(level)
+  expect day.play(level.dawn.allowed_moves()[2])
+  for _ in 0..=12 {
+    if day.now().is_over() { break }
+    match adviser.advise(day) {
+      :play(step, _) => expect day.play(step)
+      :go_back(earlier) => day.rewind(earlier)
+    }
+  }
+
+  expect day.is_won()
+}
+
+test "the search finds a win by itself" { expect solve(Day(levels[each(0..5)].dawn)) is not none }
+
+test "a hint sets up its move and shows its forecast, without making it" with test_tabs {
+  tab = open_tab("/?nest=5")
+  tab.click("Hint")
+  expect prompt(tab) == "Carry Moss to the East porch. You'll need 1 more move after that."
+  expect tab.is_visible("If you carry Moss to the East porch, then wait") and turn(tab) == 0
+  tab.click("Carry Moss to the East porch")
+  tab.click("Hint")
+  expect prompt(tab) == "Wait a turn. You'll need 1 more move after that."
+  pass(tab, 1)
+  tab.click("Hint")
+  expect prompt(tab) == "Plug the east door, and then let the day run."
+  expect tab.name_of(css(".target[aria-pressed=true]")) == "Plug in the East porch–Pantry tunnel"
+  expect tab.is_visible("All hatch together on turn 9!")
+}
+
+test "when no win is found, the hint says how far to go back" with test_tabs {
+  tab = open_tab("/")
+  move(tab, "Pip in the West porch", "Attic")
+  move(tab, "Pip in the Attic", "Cellar")
+  pass(tab, 3)
+  tab.click("Hint")
+  expect prompt(tab) == "The nurses can't see a way from here. They know one if you undo 4 turns."
+}
