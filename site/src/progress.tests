@@ -17,7 +17,7 @@ test "a link opens its nest at dawn with an empty hand, and Back returns" {
 }
 
 test "an address that names no nest opens the first" {
-  tab = open_tab("/?nest={each("0", "11", "-1", "queen", "")}")
+  tab = open_tab("/?nest={each("0", "11", "-1", "queen", "wild-", "wild-99999999999", "")}")
   expect tab.texts(css("h2")) == ["The Laggard"]
 }
 

@@ -5,11 +5,11 @@ p { grid-column: 1 / -1; margin: 0; color: var(--muted-foreground); }
 
 nav { display: flex; gap: 3px; }
 
-a {
+nav > * {
   display: grid;
   flex: 1;
   place-items: center;
-  align-content: center;
+  place-content: center;
   min-height: 2.7rem;
   border: 1px solid transparent;
   border-radius: 0.5rem;
@@ -19,8 +19,8 @@ a {
   text-decoration: none;
 }
 
-a:hover { border-color: var(--border); }
-a[aria-current] { border-color: var(--primary); color: var(--primary-text); }
+nav > :hover { border-color: var(--border); }
+nav > :is([aria-current], .current) { border-color: var(--primary); color: var(--primary-text); }
 a .stars { font-size: 0.55rem; }
 
 .stars, .stars span { display: inline-flex; color: #5d4634; }

@@ -1,7 +1,9 @@
 // The heading of the nest that's being played, and the links to the others.
 import icons { Icon }
+import router
 import ../progress
 import ../puzzles/campaign { levels }
+import ../puzzles/catalog { PuzzleId }
 import ../rules/day { count_moves }
 import ../session
 
@@ -29,6 +31,15 @@ pub view NestLinks() {
         <Stars count={progress.best(:level(number)).map(moves => level.stars(moves)) else 0}/>
       </a>
     }
+    <button
+      class="plain"
+      class.current={session.id is :wild(_)}
+      aria-label="Dig a wild nest"
+      data-tip="Dig a wild nest"
+      on.click={router.push("?nest={PuzzleId.wild(u32(1 + Random.below(99_999))).slug()}")}
+    >
+      <Icon name={icons.dices}/>
+    </button>
   </nav>
 }
 

@@ -11,8 +11,7 @@ pub type Advice = play(move: Move, moves_after: Size) | go_back(turn: Size)
 pub type Adviser { wins: List<Day> }
 
 pub fn Adviser.new(puzzle: Puzzle) -> Adviser {
-  solved = Day(puzzle.dawn).followed_by(puzzle.solution) else panic("the solution can't be played")
-  Adviser { wins: [solved.left_alone()] }
+  Adviser { wins: [puzzle.solved() else panic("the puzzle's solution doesn't win")] }
 }
 
 pub fn Adviser.advise(edit self, day: Day) -> Advice {

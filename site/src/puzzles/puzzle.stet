@@ -1,8 +1,8 @@
-import ../rules/day { count_moves }
+import ../rules/day { Day, count_moves }
 import ../rules/nest { Move, Nest }
 import ./mounds { Mound }
 
-// `solution` goes as far as its last real move, and the rest of the day is spent waiting.
+// Once `solution` runs out, the rest of the day is spent waiting.
 pub data Puzzle { title: Text, lesson: Text, mound: Mound, dawn: Nest, solution: List<Move> }
 
 pub fn Puzzle.par(self) -> Size { count_moves(@solution) }
@@ -11,3 +11,6 @@ pub fn Puzzle.par(self) -> Size { count_moves(@solution) }
 pub fn Puzzle.stars(self, moves: Size) -> Int {
   if moves <= @par() { 3 } else if moves <= @par() + 2 { 2 } else { 1 }
 }
+
+// The day that the solution plays out to, or none if that isn't a win.
+pub fn Puzzle.solved(self) -> Day? { Day(@dawn).won_by(@solution) }

@@ -13,8 +13,7 @@ data Line { nest: Nest, moves: List<Move>, shortfall: Int }
 pub fn solve(day: Day) -> Day? {
   claim if result is some(finished) { finished.is_won() }
 
-  finished = (try day.followed_by(try search(day.now()))).left_alone()
-  if finished.is_won() { finished } else { none }
+  day.won_by(try search(day.now()))
 }
 
 fn search(start: Nest) -> List<Move>? {

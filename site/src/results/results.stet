@@ -63,8 +63,8 @@ view NextSteps(is_won: Bool) {
     <button class.primary={not is_won} on.click={session.rewind(0)}>
       <Icon name={icons.sunrise}/>"Restart"
     </button>
-    if is_won and session.id.following() is some(next) {
-      <a class="button primary" href="?nest={next.slug()}">
+    if is_won {
+      <a class="button primary" href="?nest={session.id.following().slug()}">
         "Next nest"<Icon name={icons.arrow_right}/>
       </a>
     }

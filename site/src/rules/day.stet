@@ -71,6 +71,12 @@ pub fn Day.left_alone(self) -> Day {
   if @now().is_over() { self } else { @forecast(:wait) }
 }
 
+// The finished day, if making these moves and then waiting wins it.
+pub fn Day.won_by(self, moves: [Move]) -> Day? {
+  finished = (try @followed_by(moves)).left_alone()
+  if finished.is_won() { finished } else { none }
+}
+
 // Whether `later` is what comes of making this move in `day`, and then only waiting.
 spec fn goes_on_with(day: Day, move: Move, later: Day) -> Bool {
   later.nests[0] == day.nests[0]

@@ -1,0 +1,64 @@
+// Endless nests, each made from a seed. Larvae don't affect the heat, so a puzzle can be built
+// backward: play some moves at random, and then give each larva the age that those moves suit.
+import random { Rng }
+import ../rules/day { Day }
+import ../rules/larva { Growth, maturity }
+import ../rules/nest { Move, Nest }
+import ./mounds { Mound, chimney, citadel, hillock, ring }
+import ./puzzle { Puzzle }
+import ./solver { shortfall }
+
+const sites: List<Mound> = [hillock, chimney, ring, citadel]
+const par = 3
+
+pub fn wild_nest(seed: Int) -> Puzzle {
+  var dice = random.new(seed)
+  loop {
+    puzzle = draft(edit dice, "Wild Nest {seed}")
+    if puzzle.solved() is not none and is_hard(puzzle.dawn) { return puzzle }
+  }
+}
+
+// No single move at dawn is enough.
+fn is_hard(dawn: Nest) -> Bool {
+  dawn.allowed_moves().all(move => shortfall(dawn.after(move)) > 0)
+}
+
+// A draft's solution can fail, as when it leaves a larva in the cold for the last turn.
+fn draft(edit dice: Rng, title: Str) -> Puzzle {
+  mound = sites[dice.below(sites.size)]
+  homes = pick(edit dice, max(4, mound.chambers.size - 3), mound.chambers.size)
+  plugs = pick(edit dice, dice.below(2) + 1, mound.tunnels.size)
+  trial = play_at_random(edit dice, mound.nest(homes.map(home => (home, Growth(0))), plugs))
+
+  var larvae = List<(Size, Growth)>()
+  for index, grown in trial.now().brood {
+    larvae.push((homes[index], max(0, maturity - grown.growth)))
+  }
+
+  Puzzle {
+    title,
+    lesson: "This nest was dug by chance. It can be won in {par} moves, and perhaps in fewer. Its address will bring a friend to the same one.",
+    mound,
+    dawn: mound.nest(larvae, plugs),
+    solution: trial.moves,
+  }
+}
+
+fn play_at_random(edit dice: Rng, dawn: Nest) -> Day {
+  var day = Day(dawn)
+  busy_turns = pick(edit dice, par, 5)
+  for turn in 0..7 + dice.below(5) {
+    // The first of the allowed moves is to wait.
+    moves = day.now().allowed_moves()
+    if moves.is_empty() { break }
+    _ = day.play(if busy_turns.has(turn) { dice.choice(moves[1..]) else :wait } else { :wait })
+  }
+
+  day
+}
+
+// Some different numbers below `limit`, in order.
+fn pick(edit dice: Rng, count: Size, limit: Size) -> List<Size> {
+  dice.sample(List.filled_by(limit, number => Size(number)), count).sorted()
+}
