@@ -5,7 +5,7 @@ table Sibling | label: Str | color: Literal {
   bea         | "Bea"      | "#c3a6ff"
   odo         | "Odo"      | "#6fdcf5"
   fig         | "Fig"      | "#ffb066"
-  una         | "Una"      | "#e9e4da"
+  una         | "Una"      | "#f5ec6e"
 }
 
 pub fn name(larva: Size) -> Text { Sibling.all[larva].label }

@@ -5,6 +5,7 @@ import ./puzzles/advice { Adviser }
 import ./puzzles/catalog { PuzzleId }
 import ./rules/day { Day, count_moves }
 import ./rules/nest { Move }
+import ./scene/nurse
 import ./spots { Spot, allowed_move, can_lift, ends_of }
 import ./words
 
@@ -42,6 +43,7 @@ task follow_address {
 
 fn open(wanted: PuzzleId) {
   put_down()
+  nurse.dismiss()
   @id = wanted
   @puzzle = wanted.puzzle()
   @adviser = Adviser(@puzzle)
@@ -97,12 +99,14 @@ pub fn play_turn() {
 
 fn advance(move: Move) {
   if not @day.play(move) { return }
+  nurse.send(@puzzle.mound, @day.nests[@day.turn() - 1], move)
   progress.keep_place(@id, @day.moves)
   if @day.is_won() { progress.record_win(@id, count_moves(@day.moves)) }
 }
 
 pub fn rewind(turn: Size) {
   put_down()
+  nurse.dismiss()
   @day.rewind(turn)
   progress.keep_place(@id, @day.moves)
 }

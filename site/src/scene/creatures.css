@@ -9,8 +9,15 @@ path { stroke-linecap: round; stroke-linejoin: round; }
 
 .shell { fill: var(--larva); stroke: #2a160a; stroke-width: 1.5; }
 .limbs { fill: none; stroke: var(--larva); stroke-width: 2.6; }
-.newborn { animation: hatch 0.6s cubic-bezier(0.3, 1.8, 0.6, 1), hop 0.8s 0.6s ease-in-out infinite; }
+.newborn { scale: 0.88; translate: 0 6px; animation: hatch 0.6s cubic-bezier(0.3, 1.8, 0.6, 1), hop 0.8s 0.6s ease-in-out infinite; }
 
 @keyframes wriggle { 50% { transform: rotate(-4deg) scale(1.04, 0.95); } }
 @keyframes hatch { from { transform: scale(0.2) rotate(-40deg); } }
 @keyframes hop { 50% { transform: translateY(-5px) rotate(-6deg); } }
+
+.spark { fill: var(--larva); opacity: 0; animation: fly 1.4s var(--delay) ease-out 3; }
+
+@keyframes fly {
+  from, 60% { opacity: 1; }
+  to { transform: translateY(-125px) rotate(180deg); }
+}

@@ -36,3 +36,11 @@ pub view Ant() {
   <path class="eyes" d="M19 -8 v1 M27 -8 v1"/>
   <path class="smile" d="M20 -2 q3 3.5 6 0"/>
 }
+
+pub view Sparks() {
+  for spark in 0..12 {
+    <g transform="rotate({spark * 30})" style.--delay="{spark % 3 * 120}ms">
+      <path class="spark" d="M0 -9 Q1 -1 9 0 Q1 1 0 9 Q-1 1 -9 0 Q-1 -1 0 -9Z"/>
+    </g>
+  }
+}

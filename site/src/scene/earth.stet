@@ -1,5 +1,6 @@
 // The mound, the soil under it and the spring under that. Nothing here changes during a game.
 import random
+import ./creatures { Ant }
 import ./layout { water_level }
 
 const skyline = "M-1500 452 H-40 C50 452 80 325 166 252 C250 180 340 124 450 124 "
@@ -50,6 +51,13 @@ pub view Earth() {
       <path class="pebbles" d={pebbles}/>
     </g>
     <path class="crust" d={skyline}/>
+    for place in 0..9 { <Forager place={place}/> }
+  </g>
+}
+
+view Forager(place: Int) {
+  <g class="forager" style.animation-delay="{-17 * place}s">
+    <g transform="translate(0 -11) scale(0.36)"><Ant/></g>
   </g>
 }
 

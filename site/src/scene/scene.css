@@ -11,6 +11,7 @@
 .scene :global(:is(text, tspan)) { dominant-baseline: central; }
 .spring { fill: #cfeaff; font-size: calc(16px * var(--label-scale)); font-weight: 500; }
 
+.nurse { --larva: #d9703c; }
 .preview { opacity: 0.65; }
 
 .tag { translate: 0 42px; scale: var(--label-scale); font-size: 15px; }

@@ -6,9 +6,10 @@ import ../rules/nest { Move, Nest }
 import ../rules/sun { Door, spring_heat }
 import ../session
 import ./chambers { Cave, Thermometer }
-import ./creatures { Creature }
+import ./creatures { Ant, Creature, Sparks }
 import ./earth { Earth, Water }
 import ./layout { center_of, course, door_mouth }
+import ./nurse
 import ./sky { Sky }
 import ./targets { Targets }
 import ./tunnels { Bore, Flow, Plug, Wall }
@@ -41,6 +42,7 @@ pub view Scene() {
         <Resident index={index} point={mound.chambers[larva.chamber].center} now={now} next={next}/>
       }
       <Ghost/>
+      <Nurse/>
     </g>
     <Targets/>
   </svg>
@@ -58,7 +60,10 @@ view Tunnels(mound: Mound, now: Nest, next: Nest) {
     if not now.is_over() {
       <Flow course={way} units={tunnel.flow(now.heat, next.turn)}/>
     }
-    if now.tunnels[index].is_plugged { <At class="plug" point={way.middle()}><Plug/></At> }
+    is_on_its_way = nurse.errand is :shift(_, to) and to == index
+    if now.tunnels[index].is_plugged and not is_on_its_way {
+      <At class="plug" point={way.middle()}><Plug/></At>
+    }
   }
 }
 
@@ -81,6 +86,16 @@ view Ghost() {
   </At>
 }
 
+view Nurse() {
+  if nurse.errand == :wait { return }
+  <At class="nurse" point={nurse.position}>
+    <g transform="scale({if nurse.faces_left { -1 } else { 1 }} 1)">
+      <Ant/>
+      <g transform="translate(-6 -25) scale(0.85)"><Load move={nurse.errand}/></g>
+    </g>
+  </At>
+}
+
 // The larva or the plug that a move takes from one spot to another.
 view Load(move: Move) {
   match move {
@@ -94,6 +109,7 @@ view Load(move: Move) {
 
 view Resident(index: Size, point: Point, now: Nest, next: Nest) {
   larva = now.brood[index]
+  is_on_its_way = nurse.errand is :carry(carried, _) and carried == index
 
   <At
     class="resident"
@@ -101,7 +117,8 @@ view Resident(index: Size, point: Point, now: Nest, next: Nest) {
     style.--larva={brood.color(index)}
     style.--phase="{-index * 700}ms"
   >
-    <Creature larva={larva}/>
+    if session.day.is_won() { <Sparks/> }
+    if not is_on_its_way { <Creature larva={larva}/> }
     <g class="tag">
       <rect x="-52" y="-12" width="104" height="24" rx="12"/>
       <text>

@@ -1,4 +1,4 @@
-.wall, .bore, .embers, .crumbs { fill: none; stroke-linecap: round; }
+.wall, .bore, .embers { fill: none; stroke-linecap: round; }
 .wall { stroke: #c4935a55; stroke-width: 40; }
 .bore { stroke: #26150c; stroke-width: 31; }
 
@@ -7,7 +7,8 @@
 .arrow { fill: #ffc078; stroke: #26150c; stroke-width: 2; stroke-linejoin: round; }
 text { fill: #351500; font-size: 17px; }
 
-.clod { fill: #d9ae72; stroke: #5a3718; stroke-width: 4; stroke-linejoin: round; }
-.crumbs { stroke: #8f6230; stroke-width: 4.5; }
+.clod { fill: #cf9f62; stroke: #4a2c14; stroke-width: 3; stroke-linejoin: round; }
+.shaded { fill: #b3804a; }
+.lit { fill: #e8c088; }
 
 @keyframes seep { to { stroke-dashoffset: -18; } }

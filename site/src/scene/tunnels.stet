@@ -25,8 +25,7 @@ pub view Flow(course: Course, units: Int) {
 }
 
 pub view Plug() {
-  <g>
-    <path class="clod" d="M-22 -6 L-13 -19 L4 -22 L19 -13 L23 4 L13 19 L-5 22 L-20 12Z"/>
-    <path class="crumbs" d="M-10 -7 l3 -2 M7 -10 l2 1 M11 5 l-1 3 M-6 10 l-3 -1 M0 0 h1"/>
-  </g>
+  <path class="clod" d="M-23 -3 L-18 -17 L-4 -23 L4 -12 L-2 4 L-16 7Z"/>
+  <path class="clod shaded" d="M-21 9 L-9 0 L10 3 L17 17 L3 23 L-13 21Z"/>
+  <path class="clod lit" d="M-3 -12 L9 -21 L21 -13 L24 3 L15 12 L0 6Z"/>
 }
