@@ -75,7 +75,7 @@ pub fn choose(spot: Spot) {
   }
 }
 
-fn lift(spot: Spot) {
+pub fn lift(spot: Spot) {
   put_down()
   @held = spot
 }

@@ -9,6 +9,7 @@
 }
 
 .scene :global(:is(text, tspan)) { dominant-baseline: central; }
+.dragging, .dragging :global(.target) { cursor: grabbing; }
 .spring { fill: #cfeaff; font-size: calc(16px * var(--label-scale)); font-weight: 500; }
 
 .nurse { --larva: #d9703c; }

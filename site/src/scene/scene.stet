@@ -22,6 +22,9 @@ pub view Scene() {
     viewBox="0 0 {layout.width} {layout.height}"
     role="group"
     aria-label="The nest"
+    class.dragging={targets.is_dragging}
+    on.pointerup={targets.release(none)}
+    on.pointerleave={targets.release(none)}
   >
     <Sky turn={now.turn}/>
     <Earth/>

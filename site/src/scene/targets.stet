@@ -5,6 +5,34 @@ import ../words
 import ./chambers { outline }
 import ./layout { center_of }
 
+// A press of the mouse becomes a drag when the pointer leaves the spot that was pressed.
+type Gesture = idle | pressing(Spot) | dragging
+
+var gesture = Gesture.idle
+
+pub live is_dragging = @gesture == :dragging
+
+fn press(spot: Spot, pointer: PointerEvent) {
+  @gesture = if can_hover(pointer) and pointer.button == 0 { :pressing(spot) } else { :idle }
+}
+
+fn leave(spot: Spot) {
+  session.aim_away(spot)
+  if @gesture == :pressing(spot) and can_lift(session.now, spot) {
+    session.lift(spot)
+    @gesture = :dragging
+  }
+}
+
+// A drag that ends anywhere but on a marked spot puts its load back.
+pub fn release(spot: Spot?) {
+  if @is_dragging {
+    if spot is not none and session.aim == spot { session.play_turn() } else { session.put_down() }
+  }
+
+  @gesture = :idle
+}
+
 pub view Targets() {
   for index in 0..session.now.heat.size { <Target spot={:chamber(index)}/> }
   for index in 0..session.now.tunnels.size { <Target spot={:tunnel(index)}/> }
@@ -34,7 +62,9 @@ view Target(spot: Spot) {
     on.keydown.space.prevent={if not event.repeat { session.choose(spot) }}
     on.keyup={if event.key == "Tab" { session.aim_at(spot) }}
     on.pointerenter={if can_hover(event) { session.aim_at(spot) }}
-    on.pointerleave={if can_hover(event) { session.aim_away(spot) }}
+    on.pointerleave={if can_hover(event) { leave(spot) }}
+    on.pointerdown={press(spot, event)}
+    on.pointerup={release(spot)}
   >
     match spot {
       :chamber(_) => <path class="ring" d={outline} transform="translate(0 -3) scale(1.2 1.42)"/>
