@@ -6,7 +6,9 @@
 
 .stage { grid-area: stage; min-height: 0; }
 .masthead { grid-area: masthead; display: flex; align-items: center; padding: 0.75rem 0.75rem 0.5rem 1.25rem; }
-h1 { margin: 0 auto 0 0; color: var(--primary-text); font-size: 1.4rem; white-space: nowrap; }
+.title { margin-right: auto; }
+.title p { margin: 0; color: var(--muted-foreground); font-size: 0.85rem; }
+h1 { margin: 0; color: var(--primary-text); font-size: 1.7rem; white-space: nowrap; }
 
 .panel {
   grid-area: panel;

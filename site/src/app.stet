@@ -1,14 +1,23 @@
+import icons { Icon }
+import widgets/shortcuts
 import widgets/tooltips
+import ./commands
 import ./panel/controls { Controls }
 import ./panel/forecast { Forecast, Legend }
+import ./panel/help { Help }
 import ./panel/nests { Heading, NestLinks }
 import ./results/results { Results }
 import ./scene/scene { Scene }
 import ./session
 
 view Page() {
-  <main class="game dark">
-    <header class="masthead"><h1>"All Hatch Together"</h1></header>
+  var keys = shortcuts.Listener()
+
+  <main
+    class="game dark"
+    on.keydown={if @keys.press(event, commands.all) is some(shortcut) { commands.run(shortcut) }}
+  >
+    <Masthead/>
     <div class="stage">
       <Scene/>
     </div>
@@ -25,4 +34,24 @@ view Page() {
     </div>
     <tooltips.Tooltips/>
   </main>
+}
+
+view Masthead() {
+  var shows_help = false
+
+  <header class="masthead">
+    <div class="title">
+      <h1>"All Hatch Together"</h1>
+      <p>"Make every larva hatch on the same turn."</p>
+    </div>
+    <button
+      class="ghost icon"
+      aria-label="Help"
+      data-tip="How to play"
+      on.click={@shows_help = true}
+    >
+      <Icon name={icons.circle_question_mark}/>
+    </button>
+  </header>
+  if @shows_help { <Help on.close={@shows_help = false}/> }
 }

@@ -1,4 +1,5 @@
 import test_tabs { css, open_tab }
+import ./playing { turn }
 
 with test_tabs
 
@@ -19,4 +20,25 @@ test "the sun moves on with each turn, and lights the doors in order" {
   expect tab.texts(css(".sun")) == ["1"] and tab.attribute(css(".sunbeam"), "data-door") == "east"
   for _ in 2..=4 { tab.click("Wait a turn") }
   expect tab.count(css(".sunbeam")) == 2 and tab.texts(css(".door")) == ["40°", "40°", "14°"]
+}
+
+test "the shortcuts work, apart from while the help is open" {
+  tab = open_tab("/")
+  tab.press("h")
+  tab.press("escape")
+  tab.press("n")
+  expect turn(tab) == 1 and tab.is_visible("Pip in the West porch")
+  for key in ["u", "u", "h", "n"] { tab.press(key) }
+  expect turn(tab) == 1 and tab.is_visible("Pip in the Attic")
+
+  tab.click("Help")
+  expect tab.has_text(css("dialog"), "the top door on turns 4–9")
+  tab.press("n")
+  tab.click("Back to the nest")
+  expect turn(tab) == 1
+
+  // Keys that are pressed after the day has ended do nothing.
+  for _ in 0..6 { tab.press("n") }
+  tab.press("h")
+  expect tab.is_visible("All 3 hatched together on turn 5!")
 }

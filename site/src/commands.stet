@@ -1,0 +1,21 @@
+// The keyboard's shortcuts.
+import widgets/shortcuts { Command }
+import ./session
+
+pub type Shortcut = play | undo | hint | put_down
+
+pub const all: List<Command<Shortcut>> = [
+  Command { id: :play, label: "Play the turn that's forecast", keys: "n" },
+  Command { id: :undo, label: "Undo", keys: "u" },
+  Command { id: :hint, label: "Hint", keys: "h" },
+  Command { id: :put_down, label: "Put back what you picked up", keys: "escape" },
+]
+
+pub fn run(shortcut: Shortcut) {
+  match shortcut {
+    :play => session.play_turn()
+    :undo => session.undo()
+    :hint => session.hint()
+    :put_down => session.put_down()
+  }
+}

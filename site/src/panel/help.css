@@ -1,0 +1,3 @@
+h2 { outline: none; }
+b { color: var(--primary-text); }
+ol { margin-block: 0; }

@@ -1,0 +1,46 @@
+import widgets/dialog
+import widgets/shortcuts
+import ../commands
+import ../rules/heat { gap_per_unit }
+import ../rules/larva { maturity }
+import ../rules/sun { Door, last_turn, shaded_heat, sunlit_heat }
+import ./forecast { Legend }
+
+const sunny_hours =
+  Door.all.map(door => "the {door.name} door on turns {door.first_sunny}–{door.last_sunny}")
+
+pub view Help(on.close) {
+  <dialog.Dialog aria-label="How to play" on.close={on.close()}>
+    <h2 tabindex="-1" autofocus>"How to play"</h2>
+    <p>
+      "A larva hatches when it has grown to {maturity}. Make the whole brood hatch on the same turn, "
+      "before the sun sets after turn {last_turn}."
+    </p>
+    <ol>
+      <li>
+        <b>"You move. "</b>
+        "Carry one larva through open tunnels to an empty chamber, shift one plug to any open "
+        "tunnel, or wait."
+      </li>
+      <li>
+        <b>"The sun advances. "</b>
+        "It shines on {sunny_hours.join(", ")}. "
+        "It's {sunlit_heat}° outside a sunlit door, and {shaded_heat}° in the shade."
+      </li>
+      <li>
+        <b>"Heat seeps. "</b>
+        "Along each open tunnel, 1° flows to the cooler end for every full {gap_per_unit}° between "
+        "the two. The arrows show what will flow next."
+      </li>
+      <li><b>"Larvae grow, "</b>"each by its chamber's new temperature."</li>
+    </ol>
+    <Legend/>
+    <p>
+      "Pick something up and point at a marked spot to see its forecast, then click to move. On a "
+      "touch screen, tap once to look and again to move. Waiting and undoing are free, and a win "
+      "within par earns three stars."
+    </p>
+    <shortcuts.Sheet commands={commands.all} class="wide-only"/>
+    <footer><button class="primary" on.click={on.close()}>"Back to the nest"</button></footer>
+  </dialog.Dialog>
+}
