@@ -9,6 +9,7 @@ import ./panel/nests { Heading, NestLinks }
 import ./results/results { Results }
 import ./scene/scene { Scene }
 import ./session
+import ./sound
 
 view Page() {
   var keys = shortcuts.Listener()
@@ -44,6 +45,13 @@ view Masthead() {
       <h1>"All Hatch Together"</h1>
       <p>"Make every larva hatch on the same turn."</p>
     </div>
+    <button
+      class="ghost icon"
+      aria-label={if sound.is_on { "Mute" } else { "Unmute" }}
+      on.click={sound.toggle()}
+    >
+      <Icon name={if sound.is_on { icons.volume_2 } else { icons.volume_x }}/>
+    </button>
     <button
       class="ghost icon"
       aria-label="Help"

@@ -42,3 +42,11 @@ test "the shortcuts work, apart from while the help is open" {
   tab.press("h")
   expect tab.is_visible("All 3 hatched together on turn 5!")
 }
+
+test "muting outlasts a reload" {
+  tab = open_tab("/")
+  tab.click("Mute")
+  tab.reload()
+  tab.click("Unmute")
+  expect tab.is_visible("Mute")
+}

@@ -6,6 +6,7 @@ import ./puzzles/catalog { PuzzleId }
 import ./rules/day { Day, count_moves }
 import ./rules/nest { Move }
 import ./scene/nurse
+import ./sound
 import ./spots { Spot, allowed_move, can_lift, ends_of }
 import ./words
 
@@ -102,6 +103,7 @@ fn advance(move: Move) {
   nurse.send(@puzzle.mound, @day.nests[@day.turn() - 1], move)
   progress.keep_place(@id, @day.moves)
   if @day.is_won() { progress.record_win(@id, count_moves(@day.moves)) }
+  sound.mark_turn(@day)
 }
 
 pub fn rewind(turn: Size) {
