@@ -43,10 +43,10 @@ test "the shortcuts work, apart from while the help is open" {
   expect tab.is_visible("All 3 hatched together on turn 5!")
 }
 
-test "muting outlasts a reload" {
+test "sound is off until it's asked for, and then stays on" {
   tab = open_tab("/")
-  tab.click("Mute")
-  tab.reload()
   tab.click("Unmute")
-  expect tab.is_visible("Mute")
+  tab.reload()
+  for key in ["h", "n", "n", "n", "n", "n"] { tab.press(key) }
+  expect tab.is_visible("Mute") and tab.is_visible("All 3 hatched together on turn 5!")
 }

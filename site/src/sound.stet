@@ -5,7 +5,7 @@ import ./rules/day { Day }
 
 const voices = [523.25, 659.25, 783.99, 392.0, 1046.5, 1174.66]
 
-live muted = storage.slot("muted", false)
+live muted = storage.slot("muted", true)
 pub live is_on = not @muted.value
 
 // A browser allows sound only after a click or a key press, so this is made for the first note.
