@@ -6,11 +6,16 @@
   --background: #1f140e;
   --card: #2b1d14;
   --popover: #2b1d14;
+  --secondary: #3a291c;
+  --muted-foreground: #c4b3a0;
   --border: #4a3525;
-  --font-size: 15px;
+  --font-size: 0.9375rem;
   --radius: 0.7rem;
   --font-heading: "Iowan Old Style", "Palatino Linotype", Palatino, Georgia, serif;
 }
+
+/* The picture grows with the window, so the panel should too. */
+@media (width > 1600px) and (height > 900px) { :root { font-size: 120%; } }
 
 /* The picture, the forecast and the chart all use one color for each climate. */
 .climate-cold { --climate: #7fb0f5; }

@@ -1,6 +1,6 @@
 .game {
   display: grid;
-  grid-template: "stage masthead" auto "stage panel" minmax(0, 1fr) / minmax(0, 1fr) clamp(26rem, 35vw, 36rem);
+  grid-template: "stage masthead" auto "stage panel" minmax(0, 1fr) / minmax(0, 1fr) clamp(25rem, 35vw, 36rem);
   height: 100dvh;
 }
 
@@ -19,8 +19,13 @@ h1 { margin: 0; color: var(--primary-text); font-size: 1.7rem; white-space: nowr
   overflow-y: auto;
 }
 
-@media (width < 900px) {
+@media (width < 760px), (orientation: portrait) {
   .game { grid-template: "masthead" "stage" "panel" / minmax(0, 1fr); height: auto; }
   .masthead { padding: 0.4rem 0.4rem 0.4rem 0.9rem; }
-  .panel { padding: 0.75rem 0.9rem 1.5rem; }
+  h1 { font-size: 1.3rem; }
+  .stage :global(.scene) { max-height: 62dvh; }
+  .panel { gap: 0.6rem; padding: 0.6rem 0.6rem 1.5rem; }
+
+  /* The forecast has to be in sight along with the picture, so the links and the lesson go last. */
+  .panel > :global(:is(nav, header)) { order: 1; }
 }

@@ -50,3 +50,11 @@ test "sound is off until it's asked for, and then stays on" {
   for key in ["h", "n", "n", "n", "n", "n"] { tab.press(key) }
   expect tab.is_visible("Mute") and tab.is_visible("All 3 hatched together on turn 5!")
 }
+
+test "a phone shows the largest nest, its forecast and the move's button at once" {
+  tab = open_tab("/?nest=10")
+  tab.resize(390, 780)
+  tab.press("h")
+  button = tab.bounding_box(css(".controls .primary"))
+  expect button.y + button.height <= 780.0 and not tab.overflows_horizontally(css("html"))
+}

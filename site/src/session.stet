@@ -117,7 +117,7 @@ pub fn undo() {
   if @day.turn() > 0 { rewind(@day.turn() - 1) }
 }
 
-// Waits out the rest of the day. Anything else that the player does stops it.
+// Waits out the rest of the day. Picking something up stops it, as do the other controls.
 pub action run_day() {
   skip if running
 

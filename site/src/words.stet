@@ -93,12 +93,8 @@ pub fn premise(mound: Mound, move: Move) -> Text {
 pub fn verdict(day: Day) -> Text {
   if day.is_won() { return "All hatch together on turn {day.turn()}!" }
   first = day.first_hatch_turn() else return "Nobody hatches by dusk."
-  left_behind = day.now().brood.count(larva => not larva.has_hatched())
-  if left_behind > 0 {
-    return "Hatching starts on turn {first}, and {left_behind} won't make it by dusk."
-  }
-
-  "Hatching is spread from turn {first} to turn {day.turn()}."
+  if not day.now().all_hatched() { return "Hatching runs from turn {first} to past dusk." }
+  "Hatching runs from turn {first} to turn {day.turn()}."
 }
 
 pub fn hint(mound: Mound, turn: Size, advice: Advice) -> Text {

@@ -25,5 +25,8 @@ li { margin: 0; }
 .step.done { background: color-mix(in oklab, var(--climate) 80%, black); color: #1d1008; }
 .hatch { border-radius: 50% / 58% 58% 42% 42%; background: #fff7e6; color: #1d1008; box-shadow: 0 0 0.5rem #fff7e670; }
 
+@media (width < 600px), (height < 760px) { .step, .hatch { height: 1.3rem; } }
+@media (width > 1200px) and (height > 820px) { .step, .hatch { height: 2rem; font-size: 0.9rem; } }
+
 .legend { display: flex; flex-wrap: wrap; justify-content: space-between; color: var(--muted-foreground); font-size: 0.75rem; }
 .legend b { padding: 0.1rem 0.3rem; border-radius: 5px; background: var(--climate); color: #1d1008; }

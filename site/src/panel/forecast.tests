@@ -12,12 +12,12 @@ fn lane(tab: BrowserTab, row: Int) -> Text {
 test "the forecast follows the move that's being tried" {
   tab = open_tab("/")
   expect tab.is_visible("If you leave the nest alone")
-  expect tab.is_visible("Hatching is spread from turn 5 to turn 8.")
+  expect tab.is_visible("Hatching runs from turn 5 to turn 8.")
   expect lane(tab, 1) == "1111122 hatches on turn 8" and lane(tab, 2) == "1111 hatches on turn 5"
 
   tab.click("Pip in the West porch")
   tab.hover("Cellar")
-  expect tab.is_visible("Hatching starts on turn 5, and 1 won't make it by dusk.")
+  expect tab.is_visible("Hatching runs from turn 5 to past dusk.")
   expect lane(tab, 1) == "000000000000"
 
   tab.hover("Attic")

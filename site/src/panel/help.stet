@@ -10,7 +10,7 @@ const sunny_hours =
   Door.all.map(door => "the {door.name} door on turns {door.first_sunny}–{door.last_sunny}")
 
 pub view Help(on.close) {
-  <dialog.Dialog aria-label="How to play" on.close={on.close()}>
+  <dialog.Dialog class="help" aria-label="How to play" on.close={on.close()}>
     <h2 tabindex="-1" autofocus>"How to play"</h2>
     <p>
       "A larva hatches when it has grown to {maturity}. Make the whole brood hatch on the same turn, "
