@@ -1,5 +1,6 @@
-import test_tabs { css, open_tab }
-import ./playing { turn }
+import random
+import test_tabs { BrowserTab, css, open_tab }
+import ./playing { thermometers, turn }
 
 with test_tabs
 
@@ -57,4 +58,46 @@ test "a phone shows the largest nest, its forecast and the move's button at once
   tab.press("h")
   button = tab.bounding_box(css(".controls .primary"))
   expect button.y + button.height <= 780.0 and not tab.overflows_horizontally(css("html"))
+}
+
+// A thermometer reads "22°25°" when it's about to change, and "22°" when it isn't.
+fn readings(tab: BrowserTab) -> List<(Text, Text)> {
+  thermometers(tab).map(text => {
+    figures = text.split_text("°").list().filter(figure => not figure.is_empty())
+    (copy figures[0], copy figures[figures.size - 1])
+  })
+}
+
+// Each larva's whole row in the forecast, with both the past turns and the future ones.
+fn lanes(tab: BrowserTab) -> List<Text> { tab.texts(css(".step, .hatch")) }
+
+fn any_of(tab: BrowserTab, selector: Str, edit dice: random.Rng) -> Text? {
+  places = List.filled_by(
+    tab.count(css(".target")),
+    index => css("{selector}:nth-last-child({index + 1})"),
+  )
+  dice.choice(places.filter(place => tab.count(place) == 1))
+}
+
+test "through whole games of random moves, the page's forecast is what then happens" {
+  set_time_limit(120s)
+  nest = each(1..=10)
+  tab = open_tab("/?nest={nest}")
+  var dice = random.new(nest)
+  while any_of(tab, ".useful", edit dice) is some(source) {
+    tab.click(source)
+    goal = any_of(tab, ".open", edit dice) else "Wait a turn"
+    tab.hover(goal)
+    (foretold_heat, foretold_lanes, before) = (readings(tab).map(it => it.1), lanes(tab), turn(tab))
+    tab.click(goal)
+    expect turn(tab) == before + 1 and readings(tab).map(it => it.0) == foretold_heat
+    expect tab.is_visible(css(".outcome")) or lanes(tab) == foretold_lanes
+  }
+
+  expect tab.is_visible(css(".outcome"))
+}
+
+test "random clicking breaks nothing" {
+  set_time_limit(120s)
+  open_tab("/?nest={each(1, 6, 9)}").run_random_steps(60)
 }

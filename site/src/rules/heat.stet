@@ -2,6 +2,9 @@
 // their positions in a list of temperatures.
 import ./sun { Door, Turn, spring_heat, sunlit_heat }
 
+// Among other things, this proves that `seep` never takes a temperature outside `Heat`.
+must not panic
+
 // One unit crosses a tunnel for each full gap of this size between its ends.
 pub const gap_per_unit = 4
 
