@@ -2,13 +2,14 @@
 
 @palette { color: #f2b441; gray: warm }
 
+/* The page is always dark on a screen, so the light colors are only for paper. */
 :root {
-  --background: #1f140e;
-  --card: #2b1d14;
-  --popover: #2b1d14;
-  --secondary: #3a291c;
-  --muted-foreground: #c4b3a0;
-  --border: #4a3525;
+  --background: light-dark(#fff, #1f140e);
+  --card: light-dark(#fff, #2b1d14);
+  --popover: light-dark(#fff, #2b1d14);
+  --secondary: light-dark(#f5f0e8, #3a291c);
+  --muted-foreground: light-dark(#5d4634, #c4b3a0);
+  --border: light-dark(#ddd, #4a3525);
   --font-size: 0.9375rem;
   --radius: 0.7rem;
   --font-heading: "Iowan Old Style", "Palatino Linotype", Palatino, Georgia, serif;

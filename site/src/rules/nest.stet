@@ -117,7 +117,7 @@ pub fn Nest.after(self, move: Move) -> Nest {
       == @brood[index].grown(result.heat[result.brood[index].chamber]).growth
   }
 
-  moved = @rearranged(move)
+  moved = (copy self).rearranged(move)
   heat = seep(@heat, moved.tunnels, @turn + 1)
   brood = moved.brood.map(larva => larva.grown(heat[larva.chamber]))
   Nest { turn: @turn + 1, heat, tunnels: moved.tunnels, brood }
