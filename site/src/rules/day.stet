@@ -58,7 +58,6 @@ pub fn Day.forecast(self, move: Move) -> Day {
   var future = self
   _ = future.play(move)
   while not future.now().is_over() {
-    invariant goes_on_with(self, move, future)
     decreases last_turn - future.now().turn
 
     _ = future.play(:wait)

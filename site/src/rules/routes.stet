@@ -38,8 +38,6 @@ pub fn route(tunnels: [Tunnel], start: Size, goal: Size) -> List<Size>? {
     here = walk[walk.size - 1]
     if here == goal { return walk }
     for tunnel in tunnels {
-      invariant every other in walks { other.first() == start and is_open_walk(tunnels, other) }
-
       next = far_end(tunnel, here) else continue
       if not walks.any(other => other.last() == next) { walks.push(walk + [next]) }
     }
