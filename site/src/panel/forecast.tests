@@ -24,6 +24,8 @@ test "the forecast follows the move that's being tried" {
   expect tab.is_visible("If you carry Pip to the Attic, then wait")
   expect tab.is_visible("All hatch together on turn 5!")
   expect lane(tab, 1) == "2223 hatches on turn 5"
+  expect tab.texts(css(".step.climate-warm")) == ["2", "2", "2"]
+  expect tab.texts(css(".step.climate-hot")) == ["3"]
 }
 
 test "turns are filled in as they pass" {

@@ -11,7 +11,7 @@ pub view Flow(course: Course, units: Int) {
 
   middle = course.middle()
 
-  <g class="heat-flow" class.backward={units < 0}>
+  <g class="heat-flow" class.backward={units < 0} data-units={units}>
     <path class="embers" d={course.path()} stroke-width={3 + units.abs()}/>
     <g transform="translate({middle.x} {middle.y})">
       <path
