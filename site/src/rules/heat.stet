@@ -44,10 +44,26 @@ pub fn can_dig(tunnels: [Tunnel], chamber_count: Int) -> Bool {
   tunnels.all(tunnel => tunnel.fits(chamber_count))
 }
 
+// How much warmer a tunnel is at `from` than at `to`.
+spec fn drop_along(tunnel: Tunnel, heat: [Heat], turn: Turn) -> Int {
+  match tunnel.from {
+    :chamber(start) => heat[start] - heat[tunnel.to]
+    :door(door) => door.heat(turn) - heat[tunnel.to]
+    :spring => 6 - heat[tunnel.to]
+  }
+}
+
 // The units that cross toward `to` on this turn. It's negative if they go the other way.
 pub fn Tunnel.flow(self, heat: [Heat], turn: Turn) -> Int {
   require @fits(heat.size)
   claim if @is_plugged { result == 0 }
+
+  // One unit crosses an open tunnel for every full 4° between its ends.
+  spec gap = drop_along(self, heat, turn)
+  claim if not @is_plugged { 4 * result.abs() <= gap.abs() < 4 * (result.abs() + 1) }
+
+  // Heat never goes to the warmer end.
+  claim if gap > 0 { result >= 0 } else { result <= 0 }
 
   if @is_plugged { return 0 }
   source = match @from {
@@ -57,6 +73,16 @@ pub fn Tunnel.flow(self, heat: [Heat], turn: Turn) -> Int {
   }
 
   (source - heat[@to]) / gap_per_unit
+}
+
+// How much warmer it is at the other end of a tunnel, if that's one of this chamber's open ones.
+spec fn pull(tunnel: Tunnel, chamber: Int, heat: [Heat], turn: Turn) -> Int {
+  if tunnel.is_plugged or not tunnel.touches(chamber) { return 0 }
+  if tunnel.to == chamber {
+    drop_along(tunnel, heat, turn)
+  } else {
+    -drop_along(tunnel, heat, turn)
+  }
 }
 
 // What one chamber gains by one tunnel.
@@ -91,6 +117,15 @@ pub fn seep(heat: [Heat], tunnels: [Tunnel], turn: Turn) -> List<Heat> {
     if tunnels.all(tunnel => tunnel.is_plugged or not tunnel.touches(chamber)) {
       result[chamber] == heat[chamber]
     }
+  }
+
+  // A chamber doesn't warm up unless an open tunnel leads somewhere warmer, or cool down unless
+  // one leads somewhere cooler.
+  claim every chamber in 0..heat.size {
+    (if tunnels.all(it => pull(it, chamber, heat, turn) <= 0) { result[chamber] <= heat[chamber] })
+      and (if tunnels.all(it => pull(it, chamber, heat, turn) >= 0) {
+        result[chamber] >= heat[chamber]
+      })
   }
 
   var next: List<Int> = heat.map(it => Int(it))

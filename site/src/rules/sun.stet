@@ -16,8 +16,18 @@ pub table Door | first_sunny: Turn | last_sunny: Turn {
   west         | 8                 | 12
 }
 
-pub fn Door.is_sunlit(self, turn: Turn) -> Bool { @first_sunny <= turn <= @last_sunny }
+pub fn Door.is_sunlit(self, turn: Turn) -> Bool {
+  claim result == match self {
+    :east => 1 <= turn <= 5
+    :top => 4 <= turn <= 9
+    :west => 8 <= turn <= 12
+  }
+
+  @first_sunny <= turn <= @last_sunny
+}
 
 pub fn Door.heat(self, turn: Turn) -> Int {
+  claim result == (if @is_sunlit(turn) { 40 } else { 14 })
+
   if @is_sunlit(turn) { sunlit_heat } else { shaded_heat }
 }
