@@ -2,7 +2,7 @@
 import json { Json }
 import ./heat { Heat, Tunnel, can_dig, gain, seep }
 import ./larva { Climate, Larva, climate }
-import ./routes { route }
+import ./routes { can_walk, route }
 import ./sun { Turn, last_turn }
 
 // Larvae, chambers and tunnels are known by their positions in the nest's lists.
@@ -46,6 +46,8 @@ pub fn Nest.at_dawn(
 }
 
 pub fn Nest.occupant(self, chamber: Size) -> Size? {
+  claim every index, larva in @brood { (result == index) == (larva.chamber == chamber) }
+
   @brood.find_where(larva => larva.chamber == chamber)
 }
 
@@ -55,15 +57,52 @@ pub fn Nest.any_hatched(self) -> Bool { @brood.any(larva => larva.has_hatched())
 
 pub fn Nest.all_hatched(self) -> Bool { @brood.all(larva => larva.has_hatched()) }
 
-pub fn Nest.is_over(self) -> Bool { @turn == last_turn or @all_hatched() }
+pub fn Nest.is_over(self) -> Bool {
+  claim result == (@turn == 12 or @brood.all(larva => larva.growth >= 24))
+
+  @turn == last_turn or @all_hatched()
+}
+
+spec fn Nest.allows(self, move: Move) -> Bool {
+  if @is_over() { return false }
+  match move {
+    :wait => true
+    :carry(larva, to) => larva < @brood.size
+      and to < @heat.size
+      and @brood[larva].growth < 24
+      and @brood.all(other => other.chamber != to)
+      and can_walk(@tunnels, @brood[larva].chamber, to)
+    :shift(from, to) => from < @tunnels.size
+      and to < @tunnels.size
+      and @tunnels[from].is_plugged
+      and not @tunnels[to].is_plugged
+  }
+}
 
 pub fn Nest.refusal(self, move: Move) -> Refusal? {
+  claim (result is none) == @allows(move)
+  claim (result == :day_over) == @is_over()
+
   if @is_over() { return :day_over }
   match move {
     :wait => none
     :carry(larva, to) => @carry_refusal(larva, to)
     :shift(from, to) => @shift_refusal(from, to)
   }
+}
+
+// If every tunnel between some chambers and the rest is plugged, no larva is carried out of them.
+pub proof fn no_carry_passes_a_plug(nest: Nest, walled_in: [Size], larva: Size, to: Size) {
+  require every tunnel in nest.tunnels {
+    if tunnel.from is :chamber(from) and walled_in.has(from) != walled_in.has(tunnel.to) {
+      tunnel.is_plugged
+    }
+  }
+
+  require nest.refusal(:carry(larva, to)) is none and walled_in.has(nest.brood[larva].chamber)
+  claim walled_in.has(to)
+
+  routes.plugs_stop_every_walk(nest.tunnels, walled_in, nest.brood[larva].chamber, to)
 }
 
 fn Nest.carry_refusal(self, larva: Size, to: Size) -> Refusal? {
@@ -140,6 +179,8 @@ fn Nest.rearranged(take self, move: Move) -> Nest {
 
 // Every move that can be made now, starting with waiting.
 pub fn Nest.allowed_moves(self) -> List<Move> {
+  claim every move in result { @refusal(move) is none }
+
   var moves: List<Move> = [:wait]
   for larva in 0..@brood.size {
     for chamber in 0..@heat.size { moves.push(:carry(larva, chamber)) }
