@@ -11,12 +11,31 @@ import ./solver { shortfall }
 const sites: List<Mound> = [hillock, chimney, ring, citadel]
 const par = 3
 
-pub fn wild_nest(seed: Int) -> Puzzle {
+// None of the first 100,000 seeds needs more than 35 drafts. One that ran out would get the spare.
+const max_drafts = 200
+const spare_seed = 0
+
+pub fn wild_nest(seed: Int, drafts: Size = max_drafts) -> Puzzle {
+  claim terminates
+  claim result.solved() is not none and result.par() == 3
+
+  title = "Wild Nest {seed}"
+  if first_fit(seed, drafts, title) is some(puzzle) { return puzzle }
+  first_fit(spare_seed, max_drafts, title) else panic("the spare seed digs no nest")
+}
+
+fn first_fit(seed: Int, drafts: Size, title: Str) -> Puzzle? {
+  claim if result is some(puzzle) { puzzle.solved() is not none and puzzle.par() == 3 }
+
   var dice = random.new(seed)
-  loop {
-    puzzle = draft(edit dice, "Wild Nest {seed}")
-    if puzzle.solved() is not none and is_hard(puzzle.dawn) { return puzzle }
+  for _ in 0..drafts {
+    puzzle = draft(edit dice, title)
+    if puzzle.solved() is not none and puzzle.par() == par and is_hard(puzzle.dawn) {
+      return puzzle
+    }
   }
+
+  none
 }
 
 // No single move at dawn is enough.

@@ -52,6 +52,8 @@ pub fn Day.rewind(edit self, turn: Size) {
 // The whole day, if this move is made now and the nest is then left alone.
 pub fn Day.forecast(self, move: Move) -> Day {
   require @now().refusal(move) is none
+  claim terminates
+  claim never panics
   claim result.now().is_over()
   claim goes_on_with(self, move, result)
 

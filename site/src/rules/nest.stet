@@ -80,6 +80,8 @@ spec fn Nest.allows(self, move: Move) -> Bool {
 }
 
 pub fn Nest.refusal(self, move: Move) -> Refusal? {
+  claim terminates
+  claim never panics
   claim (result is none) == @allows(move)
   claim (result == :day_over) == @is_over()
 
