@@ -1,6 +1,6 @@
 // What a hint says.
-import ../rules/day { Day, count_moves }
-import ../rules/nest { Move }
+import ../rules/day { Day, count_moves, same_moves_same_nest }
+import ../rules/nest { Move, Nest }
 import ./puzzle { Puzzle }
 import ./solver { solve }
 
@@ -8,29 +8,69 @@ pub type Advice = play(move: Move, moves_after: Size) | go_back(turn: Size)
 
 // An adviser remembers the wins that it has found, so that one hint follows from another. The
 // puzzle's own solution comes first, so that hints taken from dawn make par.
-pub type Adviser { wins: List<Day> }
+pub type Adviser { pub readonly dawn: Nest, wins: List<Day> }
+  claim @wins.size > 0
+  claim every win in @wins { win.is_won() and win.nests[0] == @dawn }
 
 pub fn Adviser.new(puzzle: Puzzle) -> Adviser {
-  Adviser { wins: [puzzle.solved() else panic("the puzzle's solution doesn't win")] }
+  Adviser {
+    dawn: puzzle.dawn,
+    wins: [puzzle.solved() else panic("the puzzle's solution doesn't win")],
+  }
+}
+
+// Whether the advice is the next step from `day` toward `win`, and counts the moves that remain.
+spec fn Advice.leads_to(self, day: Day, win: Day) -> Bool {
+  match self {
+    :play(move, more) => win.begins_like(day, day.turn())
+      and win.turn() > day.turn()
+      and move == win.moves[day.turn()]
+      and more == count_moves(win.moves[day.turn() + 1..])
+    :go_back(turn) => turn < day.turn() and win.begins_like(day, turn)
+  }
+}
+
+pub spec fn Adviser.knows_a_win_by(self, advice: Advice, day: Day) -> Bool {
+  any win in @wins { win.is_won() and advice.leads_to(day, win) }
 }
 
 pub fn Adviser.advise(edit self, day: Day) -> Advice {
-  require not day.now().is_over()
+  require not day.now().is_over() and day.nests[0] == @dawn
+  claim terminates
+  claim @dawn == old @dawn
+  claim @knows_a_win_by(result, day)
+  claim if result is :play(move, _) { day.now().refusal(move) is none }
+
+  // No win is forgotten, so whoever follows one hint is never sent back by the next.
+  claim @wins[..(old @wins).size] == old @wins
+  claim every win in old @wins {
+    if win.begins_like(day, day.turn()) { result is :play(_, _) }
+  }
 
   if @wins.first_where(win => turns_in_common(win, day) == day.turn()) is some(known) {
-    return next_step(known, day.turn())
+    return next_step(known, day)
   }
 
   found = solve(day) else return :go_back(@wins.map(win => turns_in_common(win, day)).max() else 0)
   @wins.push(found)
-  next_step(found, day.turn())
+  next_step(found, day)
 }
 
-fn next_step(win: Day, turn: Size) -> Advice {
+fn next_step(win: Day, day: Day) -> Advice {
+  proved require win.is_won() and win.begins_like(day, day.turn()) and not day.now().is_over()
+  claim result.leads_to(day, win)
+  claim result is :play(move, _) and day.now().refusal(move) is none
+
+  turn = day.turn()
+  proof same_moves_same_nest(win, day, turn)
   :play(win.moves[turn], count_moves(win.moves[turn + 1..]))
 }
 
 fn turns_in_common(win: Day, day: Day) -> Size {
+  claim result <= day.turn()
+  claim if win.begins_like(day, day.turn()) { result == day.turn() }
+  claim if win.nests[0] == day.nests[0] { win.begins_like(day, result) }
+
   for turn, move in day.moves {
     if win.moves.get(turn) != move { return turn }
   }

@@ -11,7 +11,7 @@ data Line { nest: Nest, moves: List<Move>, shortfall: Int }
 
 // A won day that goes on from this one.
 pub fn solve(day: Day) -> Day? {
-  claim if result is some(finished) { finished.is_won() }
+  claim if result is some(finished) { finished.is_won() and finished.begins_like(day, day.turn()) }
 
   day.won_by(try search(day.now()))
 }

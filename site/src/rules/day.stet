@@ -32,9 +32,22 @@ pub fn Day.play(edit self, move: Move) -> Bool {
   true
 }
 
+// Whether two days have the same dawn, and the same moves for this many turns.
+pub spec fn Day.begins_like(self, other: Day, turns: Int) -> Bool {
+  @nests[0] == other.nests[0]
+    and turns <= min(@turn(), other.turn())
+    and (every turn in 0..turns { @moves[turn] == other.moves[turn] })
+}
+
 // The day after these moves, or none if one of them isn't allowed.
 pub fn Day.followed_by(take self, moves: [Move]) -> Day? {
-  for move in moves {
+  claim if result is some(day) {
+    day.nests[0] == old @nests[0] and day.moves == old @moves + moves
+  }
+
+  for done, move in moves {
+    invariant @nests[0] == old @nests[0] and @moves == old @moves + moves[..done]
+
     if not @play(move) { return none }
   }
 
@@ -74,6 +87,8 @@ pub fn Day.left_alone(self) -> Day {
 
 // The finished day, if making these moves and then waiting wins it.
 pub fn Day.won_by(self, moves: [Move]) -> Day? {
+  claim if result is some(win) { win.is_won() and win.begins_like(self, @turn()) }
+
   finished = (try @followed_by(moves)).left_alone()
   if finished.is_won() { finished } else { none }
 }
@@ -103,7 +118,7 @@ pub proof fn forecast_comes_true(day: Day, move: Move, later: Day) {
   same_moves_same_nest(day.forecast(move), later, min(day.forecast(move).turn(), later.turn()))
 }
 
-proof fn same_moves_same_nest(one: Day, other: Day, turn: Size) {
+pub proof fn same_moves_same_nest(one: Day, other: Day, turn: Size) {
   require turn <= one.turn() and turn <= other.turn() and one.nests[0] == other.nests[0]
   require every earlier in 0..turn { one.moves[earlier] == other.moves[earlier] }
   claim one.nests[turn] == other.nests[turn]
