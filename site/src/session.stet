@@ -1,35 +1,33 @@
-// The game that's being played.
+// The game that's being played, and what the page does around each change to it.
 import router
+import ./game { Game }
 import ./progress
-import ./puzzles/advice { Adviser }
 import ./puzzles/catalog { PuzzleId }
-import ./rules/day { Day, count_moves }
-import ./rules/nest { Move }
+import ./rules/day { count_moves }
 import ./scene/nurse
 import ./sound
-import ./spots { Spot, allowed_move, can_lift, ends_of }
+import ./spots { Spot }
 import ./words
 
-pub var id = catalog.first
-pub var puzzle = catalog.first.puzzle()
-pub var day = Day(@puzzle.dawn)
-var adviser = Adviser(@puzzle)
-
-// Where the larva or the plug that's in hand came from, and where it's being tried.
-pub var held: Spot? = none
-pub var aim: Spot? = none
+var game = Game(catalog.first, [])
 
 // An answer to the last thing that the player did, which is shown in place of the usual prompt.
 pub var remark: Text? = none
 
+pub live id = @game.id
+pub live puzzle = @game.puzzle
+pub live day = @game.day
 pub live now = @day.now()
-
-// The forecast is always of this move, and it's the only one that `play_turn` can make.
-pub live planned: Move = allowed_move(@now, @held, @aim) else :wait
-pub live forecast = if @now.is_over() { @day } else { @day.forecast(@planned) }
+pub live held = @game.held
+pub live aim = @game.aim
+pub live planned = @game.planned()
+pub live forecast = @game.forecast()
 
 // The nest after the coming turn. Once the day is over, it's the same as `now`.
 pub live next = @forecast.nests.get(@day.turn() + 1) else @now
+
+// A day that's running by itself only ever waits.
+tested claim if run_day.running { @held is none }
 
 // The address says which nest is open, so that links and Back both work.
 task follow_address {
@@ -43,73 +41,56 @@ task follow_address {
 }
 
 fn open(wanted: PuzzleId) {
-  put_down()
+  step_in()
   nurse.dismiss()
-  @id = wanted
-  @puzzle = wanted.puzzle()
-  @adviser = Adviser(@puzzle)
-  @day = Day(@puzzle.dawn).followed_by(progress.moves_so_far(wanted)) else Day(@puzzle.dawn)
+  @game = Game(wanted, progress.moves_so_far(wanted))
 }
 
-pub fn can_drop(spot: Spot) -> Bool { allowed_move(@now, @held, spot) is not none }
-
-pub fn aim_at(spot: Spot) {
-  if can_drop(spot) { @aim = spot }
-}
-
-pub fn aim_away(spot: Spot) {
-  if @aim == spot { @aim = none }
-}
-
-// A move is made only once its forecast is showing. A mouse has aimed at the spot by the time that
-// it clicks, while a finger aims with one tap and moves with a second.
-pub fn choose(spot: Spot) {
+// The player has done something, so the day stops running and the last remark is out of date.
+fn step_in() {
+  run_day.stop()
   @remark = none
-  if @held == spot {
-    put_down()
-  } else if can_drop(spot) {
-    if @aim == spot { play_turn() } else { @aim = spot }
-  } else if can_lift(@now, spot) {
-    lift(spot)
-  } else {
-    @remark = words.objection(@now, @held, spot)
-  }
+}
+
+pub fn can_drop(spot: Spot) -> Bool { @game.can_drop(spot) }
+
+pub fn aim_at(spot: Spot) { @game.aim_at(spot) }
+
+pub fn aim_away(spot: Spot) { @game.aim_away(spot) }
+
+pub fn choose(spot: Spot) {
+  response = @game.choose(spot)
+  if response == :refused { @remark = words.objection(@now, @held, spot) } else { step_in() }
+  if response == :moved { finish_turn() }
 }
 
 pub fn lift(spot: Spot) {
-  put_down()
-  @held = spot
+  step_in()
+  @game.lift(spot)
 }
 
 pub fn put_down() {
-  run_day.stop()
-  empty_hand()
-}
-
-fn empty_hand() {
-  @held = none
-  @aim = none
-  @remark = none
+  step_in()
+  @game.put_down()
 }
 
 pub fn play_turn() {
-  move = @planned
-  put_down()
-  advance(move)
+  step_in()
+  if @game.play_turn() { finish_turn() }
 }
 
-fn advance(move: Move) {
-  if not @day.play(move) { return }
-  nurse.send(@puzzle.mound, @day.nests[@day.turn() - 1], move)
+fn finish_turn() {
+  last = @day.turn() - 1
+  nurse.send(@puzzle.mound, @day.nests[last], @day.moves[last])
   progress.keep_place(@id, @day.moves)
   if @day.is_won() { progress.record_win(@id, count_moves(@day.moves)) }
   sound.mark_turn(@day)
 }
 
 pub fn rewind(turn: Size) {
-  put_down()
+  step_in()
   nurse.dismiss()
-  @day.rewind(turn)
+  @game.rewind(turn)
   progress.keep_place(@id, @day.moves)
 }
 
@@ -121,21 +102,17 @@ pub fn undo() {
 pub action run_day() {
   skip if running
 
-  empty_hand()
-  while not @now.is_over() {
-    advance(:wait)
+  @remark = none
+  @game.put_down()
+  while @game.play_turn() {
+    finish_turn()
     await sleep(550ms)
   }
 }
 
-// Sets up the next move toward a win, and leaves it for the player to make.
 pub fn hint() {
   if @now.is_over() { return }
-  put_down()
-  advice = @adviser.advise(@day)
+  step_in()
+  advice = @game.hint()
   @remark = words.hint(@puzzle.mound, @day.turn(), advice)
-  if advice is :play(move, _) and ends_of(@now, move) is some((from, to)) {
-    @held = from
-    @aim = to
-  }
 }

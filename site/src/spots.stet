@@ -34,3 +34,11 @@ pub fn ends_of(nest: Nest, move: Move) -> (Spot, Spot)? {
     :shift(from, to) => (:tunnel(from), :tunnel(to))
   }
 }
+
+// Every move that's allowed can be made by choosing its two ends.
+pub proof fn ends_ask_for_their_move(nest: Nest, move: Move) {
+  require nest.refusal(move) is none and move != :wait
+  claim ends_of(nest, move) is some((from, to))
+    and can_lift(nest, from)
+    and allowed_move(nest, from, to) == move
+}

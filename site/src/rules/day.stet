@@ -94,7 +94,7 @@ pub fn Day.won_by(self, moves: [Move]) -> Day? {
 }
 
 // Whether `later` is what comes of making this move in `day`, and then only waiting.
-spec fn goes_on_with(day: Day, move: Move, later: Day) -> Bool {
+pub spec fn goes_on_with(day: Day, move: Move, later: Day) -> Bool {
   later.nests[0] == day.nests[0]
     and later.turn() > day.turn()
     and (every turn in 0..later.turn() {
@@ -116,6 +116,22 @@ pub proof fn forecast_comes_true(day: Day, move: Move, later: Day) {
   claim day.forecast(move).nests.get(later.turn()) == later.now()
 
   same_moves_same_nest(day.forecast(move), later, min(day.forecast(move).turn(), later.turn()))
+}
+
+// If they wait until the day is over, it has ended on the forecast turn, with the forecast verdict.
+pub proof fn verdict_comes_true(day: Day, move: Move, finished: Day) {
+  require day.now().refusal(move) is none and goes_on_with(day, move, finished)
+  require finished.now().is_over()
+  claim day.forecast(move).nests == finished.nests
+  claim day.forecast(move).is_won() == finished.is_won()
+
+  forecast_comes_true(day, move, finished)
+  prove day.forecast(move).turn() == finished.turn()
+  prove every turn in 0..=finished.turn() {
+    day.forecast(move).nests[turn] == finished.nests[turn]
+  } by {
+    same_moves_same_nest(day.forecast(move), finished, turn)
+  }
 }
 
 pub proof fn same_moves_same_nest(one: Day, other: Day, turn: Size) {
