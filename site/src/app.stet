@@ -6,10 +6,14 @@ import ./panel/controls { Controls }
 import ./panel/forecast { Forecast, Legend }
 import ./panel/help { Help }
 import ./panel/nests { Heading, NestLinks }
+import ./progress
 import ./results/results { Results }
 import ./scene/scene { Scene }
 import ./session
 import ./sound
+
+// Nothing else writes to what the browser keeps, so no handler can go around `Records.note`.
+claim never uses Storage.set except [progress.keep_place, progress.record_win, sound.toggle]
 
 view Page() {
   var keys = shortcuts.Listener()

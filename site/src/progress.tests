@@ -73,3 +73,26 @@ test "two tabs that play at once keep their own games, and both their wins" {
   pass(other, 1)
   expect stars(one, 1) == "3 of 3 stars" and stars(one, 2) == "3 of 3 stars"
 }
+
+test "a win keeps the results that another tab saved while this one was asleep" {
+  tab = open_tab("/")
+  (earlier, kept) = each((1, 1), (5, 2))
+  tab.store(
+    :local,
+    "records",
+    "\{\"fewest_moves\":\{\"wild-7\":3,\"1\":{earlier}}}",
+    is_heard: false,
+  )
+  win_with_a_detour(tab)
+  expect tab.stored(:local, "records") == "\{\"fewest_moves\":\{\"wild-7\":3,\"1\":{kept}}}"
+}
+
+test "a win that's only forecast isn't saved" {
+  tab = open_tab("/")
+  move(tab, "Pip in the West porch", "Attic")
+  pass(tab, 3)
+  expect tab.is_visible("All hatch together on turn 5!") and tab.stored(:local, "records") is none
+  pass(tab, 1)
+  tab.click("Undo")
+  expect tab.stored(:local, "records") == `{"fewest_moves":{"1":1}}`
+}

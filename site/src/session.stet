@@ -3,7 +3,6 @@ import router
 import ./game { Game }
 import ./progress
 import ./puzzles/catalog { PuzzleId }
-import ./rules/day { count_moves }
 import ./scene/nurse
 import ./sound
 import ./spots { Spot }
@@ -83,7 +82,7 @@ fn finish_turn() {
   last = @day.turn() - 1
   nurse.send(@puzzle.mound, @day.nests[last], @day.moves[last])
   progress.keep_place(@id, @day.moves)
-  if @day.is_won() { progress.record_win(@id, count_moves(@day.moves)) }
+  if @day.is_won() { progress.record_win(@game) }
   sound.mark_turn(@day)
 }
 

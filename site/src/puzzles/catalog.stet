@@ -20,6 +20,11 @@ pub fn parse(slug: Str) -> PuzzleId? {
   if 1 <= number <= levels.size { :level(number) } else { none }
 }
 
+pub proof fn slug_reads_back(id: PuzzleId) {
+  claim parse(id.slug())
+    == (if id is :level(number) and not 1 <= number <= 10 { none } else { some(id) })
+}
+
 pub fn PuzzleId.puzzle(self) -> Puzzle {
   match self {
     :level(number) => levels[number - 1]

@@ -9,6 +9,8 @@ pub fn Puzzle.par(self) -> Size { count_moves(@solution) }
 
 // The stars for a win in this many moves.
 pub fn Puzzle.stars(self, moves: Size) -> Int {
+  claim result == 1 + [@par(), @par() + 2].count(limit => moves <= limit)
+
   if moves <= @par() { 3 } else if moves <= @par() + 2 { 2 } else { 1 }
 }
 
