@@ -36,7 +36,10 @@ pub fn growth_plot(day: Day) -> Plot {
 pub fn lead_plot(day: Day) -> Plot {
   lines = List.filled_by(
     day.now().brood.size,
-    larva => List.filled_by(race_length(day) + 1, turn => lead(day, larva, turn)),
+    larva => List.filled_by(
+      race_length(day) + 1,
+      turn => F64(lead(day, larva, turn)) / F64(day.now().brood.size),
+    ),
   )
   widest = lines.flat_map(line => line.map(value => value.abs())).max() else 0.0
   step = (widest / 2.0).ceil().to_int_clamped(1, maturity)

@@ -8,7 +8,7 @@ import ../rules/day { Day, count_moves }
 import ../session
 import ./chart { Chart, growth_plot, lead_plot }
 import ./diary { Diary }
-import ./standings { Stretch, stretches }
+import ./standings { Stretch, greatest_stretch }
 
 table Report | label: Str {
   growth     | "Growth"
@@ -81,11 +81,14 @@ fn headline(day: Day) -> Text {
 
 // Tells of the stretch on which a larva gained the most, and the one on which it lost the most.
 fn story(day: Day, larva: Size) -> Text {
-  var all = stretches(day, larva), parts = List<Text>()
-  all.sort_with((one, other) => one.ground > other.ground)
-  if all.first() is some(best) and best.ground > 0.0 { parts.push("gained ground {place(best)}") }
+  var parts = List<Text>()
+  if greatest_stretch(day, larva, :gaining) is some(best) {
+    parts.push("gained ground {place(best)}")
+  }
 
-  if all.last() is some(worst) and worst.ground < 0.0 { parts.push("lost ground {place(worst)}") }
+  if greatest_stretch(day, larva, :losing) is some(worst) {
+    parts.push("lost ground {place(worst)}")
+  }
 
   if parts.is_empty() { "kept pace with the brood" } else { parts.join(", and ") }
 }

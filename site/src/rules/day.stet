@@ -9,6 +9,11 @@ pub type Day { pub readonly nests: List<Nest>, pub readonly moves: List<Move> }
     @nests[turn].refusal(@moves[turn]) is none
       and @nests[turn + 1] == @nests[turn].after(@moves[turn])
   }
+  // No larva is lost, or is ever smaller than it was at dawn.
+  claim every nest in @nests {
+    nest.brood.size == @nests[0].brood.size
+      and (every index, larva in nest.brood { larva.growth >= @nests[0].brood[index].growth })
+  }
 
 pub fn Day.new(take dawn: Nest) -> Day { Day { nests: [dawn], moves: [] } }
 
