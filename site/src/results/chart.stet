@@ -1,77 +1,7 @@
 // A line for each larva across the turns of a finished day.
 import ../brood
 import ../rules/day { Day }
-import ../rules/larva { maturity }
-import ./standings { lead, race_length, ripeness }
-
-const left = 34.0
-const right = 404.0
-const top = 26.0
-const bottom = 206.0
-const label_height = 14.0
-
-// `lines` has a value for each larva on each turn until it hatches. The axis runs from `low` to
-// `high`, with a rule at every `step` and a stronger one at `baseline`.
-pub data Plot { title: Text, lines: List<List<F64>>, low: Int, high: Int, step: Int, baseline: Int }
-
-pub fn growth_plot(day: Day) -> Plot {
-  lines = List.filled_by(
-    day.now().brood.size,
-    larva => List.filled_by(
-      (day.hatch_turn(larva) else day.turn()) + 1,
-      turn => F64(ripeness(day, larva, turn)),
-    ),
-  )
-  youngest = day.nests[0].brood.map(larva => larva.growth).min() else 0
-  Plot {
-    title: "Growth",
-    lines,
-    low: youngest / 4 * 4,
-    high: maturity,
-    step: 4,
-    baseline: maturity,
-  }
-}
-
-pub fn lead_plot(day: Day) -> Plot {
-  lines = List.filled_by(
-    day.now().brood.size,
-    larva => List.filled_by(
-      race_length(day) + 1,
-      turn => F64(lead(day, larva, turn)) / F64(day.now().brood.size),
-    ),
-  )
-  widest = lines.flat_map(line => line.map(value => value.abs())).max() else 0.0
-  step = (widest / 2.0).ceil().to_int_clamped(1, maturity)
-  Plot {
-    title: "Lead over the brood's average",
-    lines,
-    low: -2 * step,
-    high: 2 * step,
-    step,
-    baseline: 0,
-  }
-}
-
-fn Plot.turns(self) -> Int { @lines.map(line => line.size - 1).max() else 0 }
-
-fn Plot.x(self, turn: Int) -> F64 { (left + (right - left) * F64(turn) / F64(@turns())).round() }
-
-fn Plot.y(self, value: F64) -> F64 {
-  (bottom - (bottom - top) * (value - F64(@low)) / F64(@high - @low)).round()
-}
-
-// Each name goes beside the end of its line, or just under the name above if they'd overlap.
-fn Plot.labels(self) -> List<(Size, F64)> {
-  var labels =
-    List.filled_by(@lines.size, larva => (Size(larva), @y(@lines[larva][@lines[larva].size - 1])))
-  labels.sort_with((one, other) => one.1 < other.1)
-  for index in 1..labels.size {
-    labels[index].1 = max(labels[index].1, labels[index - 1].1 + label_height)
-  }
-
-  labels
-}
+import ./plots { Plot, bottom, left, right }
 
 pub view Chart(day: Day, plot: Plot) {
   <figure>
@@ -99,7 +29,7 @@ pub view Chart(day: Day, plot: Plot) {
 view Axes(plot: Plot) {
   for rung in 0..=(plot.high - plot.low) / plot.step {
     level = plot.low + rung * plot.step
-    y = plot.y(F64(level))
+    y = plot.y(level * plot.per_unit)
     <path class="rule" class.baseline={level == plot.baseline} d="M{left} {y} H{right}"/>
     <text class="level" x={left - 10.0} y={y}>{level}</text>
   }

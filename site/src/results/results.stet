@@ -6,8 +6,9 @@ import ../panel/forecast { Legend }
 import ../panel/nests { Stars }
 import ../rules/day { Day, count_moves }
 import ../session
-import ./chart { Chart, growth_plot, lead_plot }
+import ./chart { Chart }
 import ./diary { Diary }
+import ./plots { growth_plot, lead_plot }
 import ./standings { Stretch, greatest_stretch }
 
 table Report | label: Str {

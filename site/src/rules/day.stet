@@ -148,6 +148,9 @@ pub proof fn same_moves_same_nest(one: Day, other: Day, turn: Size) {
 }
 
 pub fn Day.hatch_turn(self, larva: Size) -> Size? {
+  claim if result is some(turn) { @nests[turn].brood[larva].growth >= 24 }
+  claim every turn in 0..(result else @nests.size) { @nests[turn].brood[larva].growth < 24 }
+
   @nests.find_where(nest => nest.brood[larva].has_hatched())
 }
 

@@ -1,0 +1,119 @@
+// The figures that the charts draw, and where they go in the picture.
+import ../rules/day { Day }
+import ../rules/larva { maturity }
+import ./standings { lead, race_length, ripeness }
+
+pub const left = 34.0
+pub const right = 404.0
+const top = 26.0
+pub const bottom = 206.0
+const label_height = 14.0
+
+// `lines` has a value for each larva on each turn, with `per_unit` to a unit of the axis. That runs
+// from `low` to `high`, with a rule at every `step` and a stronger one at `baseline`.
+pub data Plot {
+  title: Text,
+  lines: List<List<Int>>,
+  per_unit: Int,
+  low: Int,
+  high: Int,
+  step: Int,
+  baseline: Int,
+}
+
+spec fn Plot.fits_its_axis(self) -> Bool {
+  every line in @lines {
+    every value in line { @low * @per_unit <= value <= @high * @per_unit }
+  }
+}
+
+pub fn growth_plot(day: Day) -> Plot {
+  claim result.lines.size == day.now().brood.size and result.per_unit == 1
+  claim every larva, line in result.lines {
+    line.size == (day.hatch_turn(larva) else day.turn()) + 1
+      and (every turn, value in line { value == min(day.nests[turn].brood[larva].growth, 24) })
+  }
+
+  claim result.fits_its_axis()
+
+  lines = List.filled_by(
+    day.now().brood.size,
+    larva => List.filled_by(
+      (day.hatch_turn(larva) else day.turn()) + 1,
+      turn => ripeness(day, larva, turn),
+    ),
+  )
+  youngest = day.nests[0].brood.map(larva => larva.growth).min() else 0
+  Plot {
+    title: "Growth",
+    lines,
+    per_unit: 1,
+    low: youngest / 4 * 4,
+    high: maturity,
+    step: 4,
+    baseline: maturity,
+  }
+}
+
+pub fn lead_plot(day: Day) -> Plot {
+  claim result.lines.size == day.now().brood.size and result.per_unit == day.now().brood.size
+  claim every larva, line in result.lines {
+    line.size == race_length(day) + 1
+      and (every turn, value in line { value == lead(day, larva, turn) })
+  }
+
+  claim result.fits_its_axis()
+
+  count = day.now().brood.size
+  lines = List.filled_by(
+    count,
+    larva => List.filled_by(race_length(day) + 1, turn => lead(day, larva, turn)),
+  )
+  step = max(1, widest(lines).ceil_div(2 * count))
+  Plot {
+    title: "Lead over the brood's average",
+    lines,
+    per_unit: count,
+    low: -2 * step,
+    high: 2 * step,
+    step,
+    baseline: 0,
+  }
+}
+
+fn widest(lines: [List<Int>]) -> Int {
+  claim result >= 0 and every line in lines {
+    every value in line { -result <= value <= result }
+  }
+
+  var most = 0
+  for line in lines {
+    for value in line { most = max(most, value.abs()) }
+  }
+
+  most
+}
+
+pub fn Plot.turns(self) -> Int { @lines.map(line => line.size - 1).max() else 0 }
+
+pub fn Plot.x(self, turn: Int) -> F64 {
+  (left + (right - left) * F64(turn) / F64(@turns())).round()
+}
+
+pub fn Plot.y(self, value: Int) -> F64 {
+  (
+    bottom - (bottom - top) * F64(value - @low * @per_unit) / F64((@high - @low) * @per_unit)
+  ).round()
+}
+
+// Each name goes beside the end of its line, or just under the name above if they'd overlap.
+pub fn Plot.labels(self) -> List<(Size, F64)> {
+  var labels =
+    List.filled_by(@lines.size, larva => (Size(larva), @y(@lines[larva][@lines[larva].size - 1])))
+  labels.sort_with((one, other) => one.1 < other.1)
+  for index in 1..labels.size {
+    labels[index].1 = max(labels[index].1, labels[index - 1].1 + label_height)
+  }
+
+  labels
+}
