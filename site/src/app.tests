@@ -1,6 +1,6 @@
 import random
 import test_tabs { BrowserTab, css, open_tab }
-import ./playing { thermometers, turn }
+import ./playing { forecast_heat, lanes, present_heat, turn }
 
 with test_tabs
 
@@ -60,17 +60,6 @@ test "a phone shows the largest nest, its forecast and the move's button at once
   expect button.y + button.height <= 780.0 and not tab.overflows_horizontally(css("html"))
 }
 
-// A thermometer reads "22°25°" when it's about to change, and "22°" when it isn't.
-fn readings(tab: BrowserTab) -> List<(Text, Text)> {
-  thermometers(tab).map(text => {
-    figures = text.split_text("°").list().filter(figure => not figure.is_empty())
-    (copy figures[0], copy figures[figures.size - 1])
-  })
-}
-
-// Each larva's whole row in the forecast, with both the past turns and the future ones.
-fn lanes(tab: BrowserTab) -> List<Text> { tab.texts(css(".step, .hatch")) }
-
 fn any_of(tab: BrowserTab, selector: Str, edit dice: random.Rng) -> Text? {
   places = List.filled_by(
     tab.count(css(".target")),
@@ -88,9 +77,9 @@ test "through whole games of random moves, the page's forecast is what then happ
     tab.click(source)
     goal = any_of(tab, ".open", edit dice) else "Wait a turn"
     tab.hover(goal)
-    (foretold_heat, foretold_lanes, before) = (readings(tab).map(it => it.1), lanes(tab), turn(tab))
+    (foretold_heat, foretold_lanes, before) = (forecast_heat(tab), lanes(tab), turn(tab))
     tab.click(goal)
-    expect turn(tab) == before + 1 and readings(tab).map(it => it.0) == foretold_heat
+    expect turn(tab) == before + 1 and present_heat(tab) == foretold_heat
     expect tab.is_visible(css(".outcome")) or lanes(tab) == foretold_lanes
   }
 

@@ -1,9 +1,26 @@
 // Steps and questions that the page tests share.
-import test_tabs { BrowserTab, css }
+import test_tabs { BrowserTab, css, wait }
+import ./puzzles/catalog { PuzzleId }
+import ./rules/nest { Move, Nest }
+import ./spots { Spot, ends_of }
+
+pub const sample_nests: List<PuzzleId> = List.filled_by(10, index => PuzzleId.level(index + 1)) + [:wild(1), :wild(77), :wild(99_999)]
 
 pub fn residents(tab: BrowserTab) -> List<Text> { tab.texts(css(".resident")) }
 
 pub fn thermometers(tab: BrowserTab) -> List<Text> { tab.texts(css(".chamber .thermometer")) }
+
+// A thermometer reads "22°25°" when it's about to change, and "22°" when it isn't.
+fn readings(tab: BrowserTab) -> List<List<Int>> {
+  thermometers(tab).map(text => text.split_text("°").list().filter_map(figure => figure.to_int()))
+}
+
+pub fn present_heat(tab: BrowserTab) -> List<Int> { readings(tab).map(it => it[0]) }
+
+pub fn forecast_heat(tab: BrowserTab) -> List<Int> { readings(tab).map(it => it[it.size - 1]) }
+
+// Each larva's whole row in the forecast, with both the past turns and the future ones.
+pub fn lanes(tab: BrowserTab) -> List<Text> { tab.texts(css(".step, .hatch")) }
 
 pub fn prompt(tab: BrowserTab) -> Text { tab.texts(css(".controls p")).join("") }
 
@@ -17,4 +34,25 @@ pub fn move(tab: BrowserTab, from: Str, to: Str) {
 
 pub fn pass(tab: BrowserTab, turns: Int) {
   for _ in 0..turns { tab.click("Wait a turn") }
+}
+
+pub fn run_out_the_day(tab: BrowserTab) {
+  tab.click("Let the day run")
+  wait(7s)
+}
+
+// In the order that their targets end the picture.
+pub fn all_spots(nest: Nest) -> List<Spot> {
+  List.filled_by(nest.heat.size, index => Spot.chamber(index))
+    + List.filled_by(nest.tunnels.size, index => Spot.tunnel(index))
+}
+
+pub fn target(nest: Nest, spot: Spot, state: Str = "") -> Text {
+  from_end = all_spots(nest).reversed().find(spot) else panic("the nest has no such spot")
+  css(".target{state}:nth-last-child({from_end + 1})")
+}
+
+pub fn targets(nest: Nest, wanted: Move) -> (Text, Text) {
+  (from, to) = ends_of(nest, wanted) else panic("waiting has no targets")
+  (target(nest, from), target(nest, to))
 }
