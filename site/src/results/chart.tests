@@ -1,0 +1,131 @@
+// Reads the results back from the page, for broods of every size, with plugs and without. What they
+// should say is worked out here, from nothing but each larva's growth and chamber on each turn.
+import json
+import random
+import test_tabs { BrowserTab, css, open_blank_tab }
+import ../playing { sample_nests }
+import ../puzzles/catalog { PuzzleId }
+import ../puzzles/mounds { Mound }
+
+with test_tabs
+
+fn open_results(id: PuzzleId, day: Day) -> BrowserTab {
+  tab = open_blank_tab()
+  tab.store(:local, "bookmark", "\{\"nest\":\"{id.slug()}\",\"moves\":{json.encode(day.moves)}}")
+  tab.visit("/")
+  tab
+}
+
+fn played_at_random(take day: Day, seed: Int) -> Day {
+  var dice = random.new(seed)
+  while dice.choice(day.now().allowed_moves()) is some(move) {
+    _ = day.play(if dice.chance(0.5) { move } else { :wait })
+  }
+
+  day
+}
+
+fn sizes(day: Day, larva: Size) -> List<Int> {
+  day.nests.map(nest => min(Int(nest.brood[larva].growth), 24))
+}
+
+// In sixtieths, which every size of brood divides.
+fn leads(day: Day, larva: Size) -> List<Int> {
+  var found = List<Int>()
+  for nest in day.nests {
+    all = nest.brood.map(it => 60 * min(Int(it.growth), 24))
+    found.push(all[larva] - all.sum() / all.size)
+    if all.has(60 * 24) { break }
+  }
+
+  found
+}
+
+// Tries every run of turns. `sign` is 1 for ground that was gained, and -1 for ground that was
+// lost.
+fn greatest_run(mound: Mound, day: Day, larva: Size, sign: Int) -> Text? {
+  ahead = leads(day, larva).map(it => it * sign)
+  var most = 0, place: Text? = none
+  for first in 1..ahead.size {
+    chamber = day.nests[first].brood[larva].chamber
+    for last in first..ahead.size {
+      if ahead[last] <= ahead[last - 1] or day.nests[last].brood[larva].chamber != chamber { break }
+      if ahead[last] - ahead[first - 1] <= most { continue }
+      most = ahead[last] - ahead[first - 1]
+      turns = if first == last { "turn {first}" } else { "turns {first}–{last}" }
+      place = "in the {mound.chambers[chamber].name} on {turns}"
+    }
+  }
+
+  place
+}
+
+fn story(mound: Mound, day: Day, larva: Size) -> Text {
+  match (greatest_run(mound, day, larva, 1), greatest_run(mound, day, larva, -1)) {
+    (some(gain), some(loss)) => "gained ground {gain}, and lost ground {loss}"
+    (some(gain), none) => "gained ground {gain}"
+    (none, some(loss)) => "lost ground {loss}"
+    (none, none) => "kept pace with the brood"
+  }
+}
+
+fn number(text: Str?) -> F64 { (text else "").to_float() else panic("that isn't a number") }
+
+// Reads a line against the figures on the axes, as a person would, to the nearest pixel.
+fn expect_line(tab: BrowserTab, larva: Size, values: [F64]) {
+  levels = tab.texts(css("text.level"))
+  (low, high) = (levels[0], levels[levels.size - 1])
+  low_y = number(tab.attribute(css("text.level", text: low), "y"))
+  high_y = number(tab.attribute(css("text.level", text: high), "y"))
+  line = "[data-larva={brood.name(larva)}]"
+  points = tab.attribute(css("{line} polyline"), "points") else ""
+  expect points.words().list().size == values.size
+  for turn, point in points.words().list() {
+    (x, y) = point.cut(',')
+    expect tab.attribute(css("text.turn", text: if turn == 0 { "dawn" } else { "{turn}" }), "x")
+      == x
+    height = (values[turn] - number(low)) / (number(high) - number(low))
+    expect 0.0 <= height <= 1.0 and (low_y + (high_y - low_y) * height - number(y)).abs() < 0.501
+  }
+
+  expect 0.0 < number(tab.attribute(css("{line} text"), "y")) < 232.0
+}
+
+test "the charts, the sentences and the diary tell of the day that was played" {
+  set_time_limit(120s)
+  index = each(0..sample_nests.size)
+  puzzle = sample_nests[index].puzzle()
+  day = match each(0..4) {
+    0 => puzzle.solved() else panic("the solution doesn't win")
+    1 => Day(puzzle.dawn).left_alone()
+    seed => played_at_random(Day(puzzle.dawn), 100 * seed + index)
+  }
+
+  tab = open_results(sample_nests[index], day)
+  count = puzzle.dawn.brood.size
+  expect tab.texts(css(".stories li"))
+    == List.filled_by(count, larva => "{brood.name(larva)} {story(puzzle.mound, day, larva)}.")
+
+  expect tab.texts(css(".move")) == day.moves
+    .filter(move => move != :wait)
+    .map(move => Text(if move is :shift(_, _) { "plug" } else { "carry" }))
+  expect tab.count(css("circle[r='7']")) == day.now().brood.count(larva => larva.growth >= 24)
+  for larva in 0..count {
+    grown = sizes(day, larva)
+    expect_line(tab, larva, grown[..(grown.find(24) else 12) + 1].map(it => F64(it)))
+  }
+
+  tab.click("Ahead or behind")
+  for larva in 0..count {
+    expect_line(tab, larva, leads(day, larva).map(it => F64(it) / 60.0))
+  }
+
+  tab.click("Turn by turn")
+  for larva in 0..count {
+    growth = day.nests.map(nest => nest.brood[larva].growth)
+    expect tab.texts(css("td:nth-child({larva + 3}) b")) == List.filled_by(
+      sizes(day, larva).find(24) else 12,
+      turn => "+{growth[turn + 1] - growth[turn]}",
+    )
+  }
+}
