@@ -4,7 +4,8 @@ import ./puzzles/catalog { PuzzleId }
 import ./rules/nest { Move, Nest }
 import ./spots { Spot, ends_of }
 
-pub const sample_nests: List<PuzzleId> = List.filled_by(10, index => PuzzleId.level(index + 1)) + [:wild(1), :wild(77), :wild(99_999)]
+pub const sample_nests: List<PuzzleId> =
+  List.filled_by(10, index => PuzzleId.level(index + 1)) + [:wild(1), :wild(77), :wild(99_999)]
 
 pub fn residents(tab: BrowserTab) -> List<Text> { tab.texts(css(".resident")) }
 

@@ -1,11 +1,11 @@
 // Reads the results back from the page, for broods of every size, with plugs and without. What they
 // should say is worked out here, from nothing but each larva's growth and chamber on each turn.
 import json
-import random
 import test_tabs { BrowserTab, css, open_blank_tab }
 import ../playing { sample_nests }
 import ../puzzles/catalog { PuzzleId }
 import ../puzzles/mounds { Mound }
+import ../rules/samples { played_at_random }
 
 with test_tabs
 
@@ -14,15 +14,6 @@ fn open_results(id: PuzzleId, day: Day) -> BrowserTab {
   tab.store(:local, "bookmark", "\{\"nest\":\"{id.slug()}\",\"moves\":{json.encode(day.moves)}}")
   tab.visit("/")
   tab
-}
-
-fn played_at_random(take day: Day, seed: Int) -> Day {
-  var dice = random.new(seed)
-  while dice.choice(day.now().allowed_moves()) is some(move) {
-    _ = day.play(if dice.chance(0.5) { move } else { :wait })
-  }
-
-  day
 }
 
 fn sizes(day: Day, larva: Size) -> List<Int> {

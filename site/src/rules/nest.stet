@@ -181,17 +181,50 @@ fn Nest.rearranged(take self, move: Move) -> Nest {
 
 // Every move that can be made now, starting with waiting.
 pub fn Nest.allowed_moves(self) -> List<Move> {
-  claim every move in result { @refusal(move) is none }
+  claim every move: Move { result.has(move) == (@refusal(move) is none) }
 
   var moves: List<Move> = [:wait]
   for larva in 0..@brood.size {
-    for chamber in 0..@heat.size { moves.push(:carry(larva, chamber)) }
+    invariant @lists(moves, larva, 0)
+
+    spec earlier = moves
+    for chamber in 0..@heat.size {
+      invariant every move in earlier { moves.has(move) }
+      invariant every move: Move {
+        if move is :carry(carried, to) and carried == larva and to < chamber { moves.has(move) }
+      }
+
+      moves.push(:carry(larva, chamber))
+    }
   }
 
   for from, tunnel in @tunnels {
+    invariant @lists(moves, @brood.size, from)
+
     if not tunnel.is_plugged { continue }
-    for to in 0..@tunnels.size { moves.push(:shift(from, to)) }
+    spec earlier = moves
+    for to in 0..@tunnels.size {
+      invariant every move in earlier { moves.has(move) }
+      invariant every move: Move {
+        if move is :shift(start, end) and start == from and end < to { moves.has(move) }
+      }
+
+      moves.push(:shift(from, to))
+    }
   }
 
   moves.filter(move => @refusal(move) is none)
+}
+
+// Whether `moves` has every way to move the first few larvae, and the plugs in the first few
+// tunnels.
+spec fn Nest.lists(self, moves: [Move], larvae: Size, tunnels: Size) -> Bool {
+  every move: Move {
+    moves.has(move) or match move {
+      :wait => false
+      :carry(larva, to) => larva >= larvae or to >= @heat.size
+      :shift(from, to) =>
+        from >= min(tunnels, @tunnels.size) or to >= @tunnels.size or not @tunnels[from].is_plugged
+    }
+  }
 }

@@ -1,3 +1,5 @@
+import random
+import ./day { Day }
 import ./heat { Tunnel }
 import ./larva { Growth, Larva }
 import ./nest { Nest }
@@ -13,4 +15,13 @@ pub fn burrow(upper: Growth, lower: Growth) -> Nest {
   ]
   brood: List<Larva> = [Larva { chamber: 0, growth: upper }, Larva { chamber: 2, growth: lower }]
   Nest.at_dawn([22, 20, 15], tunnels, brood) else panic("the burrow is sound")
+}
+
+pub fn played_at_random(take day: Day, seed: Int) -> Day {
+  var dice = random.new(seed)
+  while dice.choice(day.now().allowed_moves()) is some(move) {
+    _ = day.play(if dice.chance(0.5) { move } else { :wait })
+  }
+
+  day
 }

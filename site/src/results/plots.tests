@@ -1,0 +1,16 @@
+import ../puzzles/campaign { levels }
+import ../puzzles/wild { wild_nest }
+import ../rules/samples { played_at_random }
+
+test "the names beside the lines stay in the picture, and don't overlap" (
+  seed: u32,
+  is_wild: Bool,
+) {
+  puzzle = if is_wild { wild_nest(seed) } else { levels[seed % 10] }
+  day = played_at_random(Day(puzzle.dawn), seed)
+  for plot in [growth_plot(day), lead_plot(day)] {
+    heights = plot.labels().map(label => label.1)
+    expect heights.size == puzzle.dawn.brood.size and heights.all(y => 7.0 <= y <= 225.0)
+    for index in 1..heights.size { expect heights[index] - heights[index - 1] >= 14.0 }
+  }
+}
