@@ -115,12 +115,7 @@ fn stretch_around(day: Day, larva: Size, turn: Size) -> Stretch {
     first_turn -= 1
   }
 
-  while last_turn < race_length(day) and seed.suits(day, larva, last_turn + 1) {
-    invariant turn <= last_turn <= race_length(day)
-      and every it in turn..=last_turn { seed.suits(day, larva, it) }
-
-    last_turn += 1
-  }
+  while last_turn < race_length(day) and seed.suits(day, larva, last_turn + 1) { last_turn += 1 }
 
   Stretch { ..seed, first_turn, last_turn }
 }

@@ -50,9 +50,7 @@ pub fn Day.followed_by(take self, moves: [Move]) -> Day? {
     day.nests[0] == old @nests[0] and day.moves == old @moves + moves
   }
 
-  for done, move in moves {
-    invariant @nests[0] == old @nests[0] and @moves == old @moves + moves[..done]
-
+  for move in moves {
     if not @play(move) { return none }
   }
 
@@ -131,7 +129,6 @@ pub proof fn verdict_comes_true(day: Day, move: Move, finished: Day) {
   claim day.forecast(move).is_won() == finished.is_won()
 
   forecast_comes_true(day, move, finished)
-  prove day.forecast(move).turn() == finished.turn()
   prove every turn in 0..=finished.turn() {
     day.forecast(move).nests[turn] == finished.nests[turn]
   } by {

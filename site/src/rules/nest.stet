@@ -103,8 +103,6 @@ pub proof fn no_carry_passes_a_plug(nest: Nest, walled_in: [Size], larva: Size, 
 
   require nest.refusal(:carry(larva, to)) is none and walled_in.has(nest.brood[larva].chamber)
   claim walled_in.has(to)
-
-  routes.plugs_stop_every_walk(nest.tunnels, walled_in, nest.brood[larva].chamber, to)
 }
 
 fn Nest.carry_refusal(self, larva: Size, to: Size) -> Refusal? {
@@ -185,11 +183,7 @@ pub fn Nest.allowed_moves(self) -> List<Move> {
 
   var moves: List<Move> = [:wait]
   for larva in 0..@brood.size {
-    invariant @lists(moves, larva, 0)
-
-    spec earlier = moves
     for chamber in 0..@heat.size {
-      invariant every move in earlier { moves.has(move) }
       invariant every move: Move {
         if move is :carry(carried, to) and carried == larva and to < chamber { moves.has(move) }
       }
@@ -202,9 +196,7 @@ pub fn Nest.allowed_moves(self) -> List<Move> {
     invariant @lists(moves, @brood.size, from)
 
     if not tunnel.is_plugged { continue }
-    spec earlier = moves
     for to in 0..@tunnels.size {
-      invariant every move in earlier { moves.has(move) }
       invariant every move: Move {
         if move is :shift(start, end) and start == from and end < to { moves.has(move) }
       }

@@ -42,19 +42,17 @@ pub fn route(tunnels: [Tunnel], start: Size, goal: Size) -> List<Size>? {
 
   // Each tunnel leads to at most one new chamber, which limits how many walks there can be.
   for tried in 0..tunnels.size + 1 {
-    invariant tried <= reached.size and reached.has(start) and not reached[..tried].has(goal)
     invariant lead_to(tunnels, walks, start, reached)
     invariant reached.size + count_unexplored(tunnels, reached) <= tunnels.size + 1
+
+    // Once every chamber that was reached has been tried, they're walled in, without the goal.
+    invariant tried <= reached.size and reached.has(start) and not reached[..tried].has(goal)
     invariant every at in 0..tried { has_neighbors(reached, tunnels, reached[at]) }
 
     if tried >= walks.size { break }
     (walk, here) = (copy walks[tried], reached[tried])
     if here == goal { return walk }
-    spec earlier = reached
     for done, tunnel in tunnels {
-      invariant reached.size >= earlier.size and reached[..earlier.size] == earlier
-      invariant every chamber in earlier { reached.has(chamber) }
-      invariant lead_to(tunnels, walks, start, reached)
       invariant reached.size + count_unexplored(tunnels, reached) <= tunnels.size + 1
       invariant has_neighbors(reached, tunnels[..done], here)
 
@@ -78,10 +76,4 @@ pub proof fn plugs_stop_every_walk(tunnels: [Tunnel], walled_in: [Size], start: 
   }
 
   claim if walled_in.has(start) and can_walk(tunnels, start, goal) { walled_in.has(goal) }
-
-  prove every walk: List<Size> {
-    if walled_in.has(start) and is_way(tunnels, walk, start, goal) { walled_in.has(goal) }
-  } by {
-    stays_within(tunnels, walled_in, walk, walk.size - 1)
-  }
 }

@@ -33,13 +33,3 @@ proof fn explores_a_tunnel(tunnels: [Tunnel], used: Int, reached: [Size], next: 
     explores_a_tunnel(tunnels[..tunnels.size - 1], used, reached, next)
   }
 }
-
-// No walk gets out of a group of chambers that includes all their neighbors.
-proof fn stays_within(tunnels: [Tunnel], reached: [Size], walk: [Size], step: Int) {
-  require every chamber in reached { has_neighbors(reached, tunnels, chamber) }
-  claim if 0 <= step < walk.size and reached.has(walk[0]) and is_open_walk(tunnels, walk) {
-    reached.has(walk[step])
-  }
-
-  if step > 0 { stays_within(tunnels, reached, walk, step - 1) }
-}
