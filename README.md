@@ -26,24 +26,61 @@ The brief left these open:
 
 - Waiting is allowed, and doesn't count as a move. Undo and hints are free.
 - A win within par earns three stars, and one within two more moves earns two. A numbered nest's par is the least possible, while a wild nest's may be beaten.
-- Ground is measured against the brood's average, up to the first hatching. Growth past 24 doesn't count.
+- Ground is measured against the brood's average, up to the first hatching. Growth past 24 doesn't count. Each larva's sentence tells of its greatest gain and its greatest loss, or the earlier of two that tie.
 - The browser keeps your best result for each nest, and the one game that you last moved in.
 
 ## What's proved
 
-These hold for any nest and any moves, provided that the call returns. The claims are in site/src/rules/.
+These hold for any nest and any moves, provided that the call returns. No claim covers what a view draws, so each proof stops at the figures that the view is given.
 
-- A chamber's temperature changes by just what crosses its own open tunnels, so a sealed chamber keeps its heat. No heat is made or lost inside the nest, and every chamber stays at a whole number from 6° to 40°. How much crosses an open tunnel, and which way, is only tested.
+**Heat and growth** (rules/)
+
+- Each door is sunlit on just the turns above, with 40° or 14° outside it.
+- One degree crosses an open tunnel for every full 4° between its ends, and always toward the cooler one. Nothing crosses a plug.
+- A chamber's temperature changes by just what crosses its own open tunnels, so a sealed chamber keeps its heat. No heat is made or lost inside the nest, and every chamber stays at a whole number from 6° to 40°.
 - On each turn, a larva that hasn't hatched grows once, by the amount above for the chamber that it ends up in. More warmth never slows it.
-- A turn moves only the larva or the plug that was chosen, and no two larvae share a chamber. A route that's found for a carry uses only open tunnels. Finding one whenever there is one, and which moves are refused, are only tested.
-- After a move and any number of waits, every temperature, plug and larva is as that move's forecast had it.
-- A day counts as won exactly when every larva is mature and none was on an earlier turn.
+
+**Moves** (rules/, spots.stet)
+
+- The day is over exactly when all have hatched or turn 12 has been played. It's won exactly when every larva is mature and none was on an earlier turn.
+- Until it's over, the moves in step 1 are all allowed, and no others are. So an unhatched larva can be carried to any empty chamber that open tunnels lead to, and never past a plug. Which reason is given for refusing a carry or a shift is only tested.
+- A turn moves only the larva or the plug that was chosen, and no two larvae share a chamber.
+
+**The forecast** (rules/day.stet, game.stet)
+
+- The game's forecast is of the move from the spot that's held to the one that's aimed at, or else of waiting. Apart from going back, nothing can change a game's day except by making that very move. Choosing a spot makes it only if that spot was aimed at already. Passing the player's clicks, drags and keys on to the game is only tested.
+- After a move and any number of waits, every temperature, plug and larva is as that move's forecast had it. The day ends on the forecast turn, and is won just if the forecast was. The verdict's wording is only tested.
+- Working out a forecast always ends, and never panics.
+
+**The results** (results/plots.stet, results/standings.stet)
+
+- The growth chart's figures are each larva's growth, up to 24, on every turn until it hatches. The lead chart's are its exact lead over the brood's average, until the first hatching. All are within their axes. Turning them into pixels is only tested.
+- The turns that are picked for "gained ground" are a whole run on which that larva was in that chamber and gained on every turn, and no other such run gained more. None is picked only if it never gained. The same goes for "lost ground". Ties, and putting it into words, are only tested.
+
+**Best results** (records.stet)
+
+- Noting a game changes the records only if it was won, and then only for its own nest, which keeps the fewer of that game's moves and its earlier best. No result is lost or gets worse.
+- The compiler checks that only three small functions write to the browser's storage. What they write is only tested. The proof doesn't cover the storage itself: records that can't be read count as empty, and if two tabs save within a few milliseconds, one win may be lost.
+
+**Hints and wild nests** (puzzles/, game.stet)
+
+- A hint's move is allowed, and is the next on a line that wins from the present position, with as many more moves as the hint counts. It becomes the move that's forecast, and isn't made for you. A hint to undo goes back to a turn from which there's a win, and isn't given while you're on a line that's already known. The search can miss a win, so a hint to undo doesn't mean that there's none.
+- The search for a hint always ends, and so does digging a wild nest. That tries at most 200 drafts, and then falls back on the nest of seed 0. When the first 100,000 seeds were tried, none needed more than 35.
+
+## What's checked as the page runs
+
+- Each wild nest is played through as it's dug, and is only offered if that wins in three moves.
+- Each line that the search proposes is played through before a hint uses it. So is a nest's own solution, whenever the nest is opened.
 
 ## What's only tested
 
-- Everything that the page draws and does. Page tests read back the thermometers, flows, forecast, charts, stars and saved games. One plays random moves through all ten nests, and compares the forecast on the screen with what follows.
-- Each numbered nest can be won at par, and trying every shorter game finds no win. A sample of wild nests can be won, and each is also checked as it's made.
-- Following the hints wins. A line of play is checked against the rules before it's offered, but the search can miss a win, and then it tells you how far to undo.
+- Everything that the page draws, and how it hears the player. Page tests read back the thermometers, flows, forecast, stars and saved games.
+- Whole games are played in all ten nests and three wild ones, by clicks, drags, taps, keys, hints, undo, reloading and letting the day run. The forecast on the screen is compared with each turn that follows, and its verdict with the outcome.
+- In the same nests, both charts, the sentences and the diary's figures are compared with a plain model.
+- Nothing is in hand while the day runs by itself.
+- Each numbered nest can be won at par, and trying every shorter game finds no win.
+- Digging a wild nest succeeds for a sample of seeds, and three addresses still open the nests that they always have.
+- Following the hints wins, and makes par from dawn.
 
 No test listens to the sound.
 
@@ -53,7 +90,8 @@ No test listens to the sound.
 |-|-|
 | rules/ | The sun, heat, growth, a turn, and a day with its forecast |
 | puzzles/ | The mounds, the numbered and wild nests, and the search behind hints |
-| session.stet, progress.stet | The game being played, and what the browser keeps |
+| game.stet, records.stet | A day with what's in hand, and the best results, as values with claims |
+| session.stet, progress.stet | The vars that hold those, and what the browser keeps |
 | scene/ | The picture, and the layer over it that takes clicks |
 | panel/, results/ | The forecast, the controls and the help, and the charts afterward |
 
