@@ -52,6 +52,8 @@ pub fn Game.planned(self) -> Move {
 }
 
 pub fn Game.forecast(self) -> Day {
+  claim terminates
+  claim never panics
   claim result.now().is_over()
   claim if @day.now().is_over() { result == @day } else { goes_on_with(@day, @planned(), result) }
 

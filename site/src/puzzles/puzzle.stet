@@ -15,4 +15,8 @@ pub fn Puzzle.stars(self, moves: Size) -> Int {
 }
 
 // The day that the solution plays out to, or none if that isn't a win.
-pub fn Puzzle.solved(self) -> Day? { Day(@dawn).won_by(@solution) }
+pub fn Puzzle.solved(self) -> Day? {
+  claim if result is some(win) { win.is_won() and win.nests[0] == @dawn }
+
+  Day(@dawn).won_by(@solution)
+}

@@ -51,15 +51,22 @@ fn Stretch.suits(self, day: Day, larva: Size, turn: Size) -> Bool {
 spec fn Stretch.is_true_of(self, day: Day, larva: Size) -> Bool {
   larva < day.now().brood.size
     and 1 <= @first_turn <= @last_turn <= race_length(day)
-    and (every turn in @first_turn..=@last_turn {
-      day.nests[turn].brood[larva].chamber == @chamber and trend(day, larva, turn) == @trend
-    })
-    and (@first_turn == 1 or not @suits(day, larva, @first_turn - 1))
-    and (@last_turn == race_length(day) or not @suits(day, larva, @last_turn + 1))
+    and (every turn in @first_turn..=@last_turn { @describes(day, larva, turn) })
+    and (@first_turn == 1 or not @describes(day, larva, @first_turn - 1))
+    and (@last_turn == race_length(day) or not @describes(day, larva, @last_turn + 1))
+}
+
+// The claims don't call `suits`, since a slip there would then change them too.
+spec fn Stretch.describes(self, day: Day, larva: Size, turn: Size) -> Bool {
+  day.nests[turn].brood[larva].chamber == @chamber and trend(day, larva, turn) == @trend
 }
 
 // How much ground changed hands.
 fn Stretch.ground(self, day: Day, larva: Size) -> Int {
+  spec start = lead(day, larva, @first_turn - 1)
+  spec end = lead(day, larva, @last_turn)
+  claim result == max(start, end) - min(start, end)
+
   (lead(day, larva, @last_turn) - lead(day, larva, @first_turn - 1)).abs()
 }
 
