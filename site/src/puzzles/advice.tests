@@ -43,3 +43,12 @@ test "when no win is found, the hint says how far to go back" with test_tabs {
   tab.click("Hint")
   expect prompt(tab) == "The nurses can't see a way from here. They know one if you undo 4 turns."
 }
+
+test "once the brood is lined up, a hint asks for no more moves" with test_tabs {
+  // The third move of this nest's own solution isn't needed.
+  tab = open_tab("/?nest=wild-26")
+  for key in ["h", "n", "h", "n", "h", "n"] { tab.press(key) }
+  expect prompt(tab).starts_with("They're lined up.") and tab.is_visible("2 moves · par 3")
+  tab.click("Hint")
+  expect prompt(tab) == "There's nothing left to do but let the day run."
+}
