@@ -41,6 +41,9 @@ pub fn Adviser.advise(edit self, day: Day) -> Advice {
   claim @knows_a_win_by(result, day)
   claim if result is :play(move, _) { day.now().refusal(move) is none }
 
+  // Nobody who would win by waiting is told that they need another move.
+  claim if day.forecast(:wait).is_won() { result == :play(:wait, 0) }
+
   // No win is forgotten, so whoever follows one hint is never sent back by the next.
   claim @wins[..(old @wins).size] == old @wins
   claim every win in old @wins {
