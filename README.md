@@ -64,7 +64,7 @@ These hold for any nest and any moves, provided that the call returns. No claim 
 
 **Hints and wild nests** (puzzles/, game.stet)
 
-- A hint's move is allowed, and is the next on a line that wins from the present position, with as many more moves as the hint counts. It becomes the move that's forecast, and isn't made for you. A hint to undo goes back to a turn from which there's a win, and isn't given while you're on a line that's already known. The search can miss a win, so a hint to undo doesn't mean that there's none.
+- A hint's move is allowed, and is the next on a line that wins from the present position, with as many more moves as the hint counts. It becomes the move that's forecast, and isn't made for you. If waiting would win, the hint is to wait. A hint to undo goes back to a turn from which there's a win, and isn't given while you're on a line that's already known. The search can miss a win, so a hint to undo doesn't mean that there's none.
 - The search for a hint always ends, and so does digging a wild nest. That tries at most 200 drafts, and then falls back on the nest of seed 0. When the first 100,000 seeds were tried, none needed more than 35.
 
 ## What's checked as the page runs
@@ -80,7 +80,7 @@ These hold for any nest and any moves, provided that the call returns. No claim 
 - Nothing is in hand while the day runs by itself.
 - Each numbered nest can be won at par, and trying every shorter game finds no win.
 - Digging a wild nest succeeds for a sample of seeds, and three addresses still open the nests that they always have.
-- Following the hints wins, and makes par from dawn.
+- Following the hints wins, and makes par or better from dawn.
 
 No test listens to the sound.
 

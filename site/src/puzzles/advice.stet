@@ -50,6 +50,14 @@ pub fn Adviser.advise(edit self, day: Day) -> Advice {
     if win.begins_like(day, day.turn()) { result is :play(_, _) }
   }
 
+  // This comes before the known wins, since a wild nest's solution can end in moves it doesn't
+  // need.
+  left_alone = day.forecast(:wait)
+  if left_alone.is_won() {
+    if not @wins.has(left_alone) { @wins.push(left_alone) }
+    return next_step(left_alone, day)
+  }
+
   if @wins.first_where(win => turns_in_common(win, day) == day.turn()) is some(known) {
     return next_step(known, day)
   }
