@@ -52,3 +52,13 @@ test "once the brood is lined up, a hint asks for no more moves" with test_tabs 
   tab.click("Hint")
   expect prompt(tab) == "There's nothing left to do but let the day run."
 }
+
+test "hints don't cost a star when one more move would make par" with test_tabs {
+  tab = open_tab("/?nest=4")
+  move(tab, "Odo in the Cellar", "West porch")
+  for _ in 2..=12 {
+    for key in ["h", "n"] { tab.press(key) }
+  }
+
+  expect tab.name_of(css(".outcome .stars")) == "3 of 3 stars"
+}
