@@ -1,5 +1,5 @@
 import ../rules/day { Day }
-import ../rules/nest { Nest }
+import ../rules/samples { can_win }
 
 test "each level is won by its solution" {
   level = levels[each(0..levels.size)]
@@ -29,12 +29,4 @@ test "no level can be won in fewer moves than its par" {
   set_time_limit(300s)
   for level in levels { expect not can_win(level.dawn, level.par() - 1) }
   expect can_win(levels[3].dawn, levels[3].par())
-}
-
-// Tries every way of making at most this many moves.
-fn can_win(nest: Nest, moves: Int) -> Bool {
-  if nest.is_over() or nest.any_hatched() { return nest.all_hatched() }
-  if moves == 0 { return can_win(nest.after(:wait), 0) }
-  nest.allowed_moves()
-    .any(move => can_win(nest.after(move), if move == :wait { moves } else { moves - 1 }))
 }

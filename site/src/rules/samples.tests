@@ -25,3 +25,11 @@ pub fn played_at_random(take day: Day, seed: Int) -> Day {
 
   day
 }
+
+// Tries every way of making at most this many moves.
+pub fn can_win(nest: Nest, moves: Int) -> Bool {
+  if nest.is_over() or nest.any_hatched() { return nest.all_hatched() }
+  if moves == 0 { return can_win(nest.after(:wait), 0) }
+  nest.allowed_moves()
+    .any(move => can_win(nest.after(move), if move == :wait { moves } else { moves - 1 }))
+}

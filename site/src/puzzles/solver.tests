@@ -1,0 +1,20 @@
+import random
+import ../rules/day { count_moves }
+import ../rules/samples { can_win }
+import ./campaign { levels }
+import ./wild { wild_nest }
+
+test "where one move would win, on any turn, the search takes no more" (seed: u32, is_wild: Bool) {
+  set_time_limit(120s)
+  puzzle = if is_wild { wild_nest(seed) } else { levels[seed % 10] }
+  var day = Day(puzzle.dawn), dice = random.new(seed)
+
+  // Such positions lie near the solution, so this mostly follows it.
+  for move in puzzle.solution {
+    _ = day.play(
+      if dice.chance(0.7) { move } else { dice.choice(day.now().allowed_moves()) else :wait }
+    )
+    fewest = [0, 1].first_where(moves => can_win(day.now(), moves)) else continue
+    expect solve(day).map(win => count_moves(win.moves[day.turn()..])) == fewest
+  }
+}
