@@ -81,6 +81,7 @@ These hold for any nest and any moves, provided that the call returns. No claim 
 - Each numbered nest can be won at par, and trying every shorter game finds no win.
 - Digging a wild nest succeeds for a sample of seeds, and three addresses still open the nests that they always have.
 - Following the hints wins, and makes par or better from dawn.
+- Where one move would win, now or later, the search finds it. A longer plan may not be the shortest.
 
 No test listens to the sound.
 

@@ -13,7 +13,24 @@ data Line { nest: Nest, moves: List<Move>, shortfall: Int }
 pub fn solve(day: Day) -> Day? {
   claim if result is some(finished) { finished.is_won() and finished.begins_like(day, day.turn()) }
 
-  day.won_by(try search(day.now()))
+  day.won_by(one_move_win(day.now()) else try search(day.now()))
+}
+
+// Tries every move on every turn. `search` takes the first line that works, so it would spend
+// several moves now sooner than wait for the right turn to make one.
+fn one_move_win(take nest: Nest) -> List<Move>? {
+  var waits = List<Move>()
+  for _ in nest.turn..last_turn {
+    if nest.is_over() or nest.any_hatched() { break }
+    for move in nest.allowed_moves() {
+      if shortfall(nest.after(move)) == 0 { return waits + [move] }
+    }
+
+    waits.push(:wait)
+    nest = nest.after(:wait)
+  }
+
+  none
 }
 
 fn search(start: Nest) -> List<Move>? {

@@ -14,6 +14,13 @@ test "where one move would win, on any turn, the search takes no more" (seed: u3
     _ = day.play(
       if dice.chance(0.7) { move } else { dice.choice(day.now().allowed_moves()) else :wait }
     )
+
+    // A hatching settles the day, and `can_win` can't tell whether an earlier one spoiled it.
+    if day.now().any_hatched() {
+      expect (solve(day) is not none) == day.is_won()
+      break
+    }
+
     fewest = [0, 1].first_where(moves => can_win(day.now(), moves)) else continue
     expect solve(day).map(win => count_moves(win.moves[day.turn()..])) == fewest
   }
