@@ -96,3 +96,11 @@ test "a win that's only forecast isn't saved" {
   tab.click("Undo")
   expect tab.stored(:local, "records") == `{"fewest_moves":{"1":1}}`
 }
+
+test "a game outlasts a reload, though another nest was played in another tab" {
+  (one, other) = (open_tab("/?nest=4"), open_tab("/?nest=2"))
+  move(one, "Odo in the Cellar", "West porch")
+  pass(other, 1)
+  one.reload()
+  expect turn(one) == 1 and one.is_visible("Odo in the West porch")
+}
