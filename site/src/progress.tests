@@ -1,3 +1,4 @@
+import random
 import test_tabs { BrowserTab, css, open_tab }
 import ./playing { move, pass, residents, turn }
 
@@ -103,4 +104,20 @@ test "a game outlasts a reload, though another nest was played in another tab" {
   pass(other, 1)
   one.reload()
   expect turn(one) == 1 and one.is_visible("Odo in the West porch")
+}
+
+test "whatever two tabs do, each nest opens as it was last left" {
+  set_time_limit(120s)
+  tabs = [open_tab("/"), open_tab("/")]
+  var turns = Map<Int, Int>(), dice = random.new(each(0..6))
+  for _ in 0..12 {
+    (tab, nest) = (tabs[dice.below(2)], [1, 3, 10][dice.below(3)])
+    tab.visit("/?nest={nest}")
+    expect turn(tab) == (turns.get(nest) else 0)
+    for _ in 0..dice.below(3) {
+      tab.press(if dice.chance(0.7) { "n" } else { "u" })
+    }
+
+    turns[nest] = turn(tab)
+  }
 }
