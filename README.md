@@ -27,7 +27,7 @@ The brief left these open:
 - Waiting is allowed, and doesn't count as a move. Undo and hints are free.
 - A win within par earns three stars, and one within two more moves earns two. A numbered nest's par is the least possible, while a wild nest's may be beaten.
 - Ground is measured against the brood's average, up to the first hatching. Growth past 24 doesn't count. Each larva's sentence tells of its greatest gain and its greatest loss, or the earlier of two that tie.
-- The browser keeps your best result for each nest, and the one game that you last moved in.
+- The browser keeps your best result and your latest game for each nest, so a nest opens as you left it.
 
 ## What's proved
 
@@ -57,8 +57,9 @@ These hold for any nest and any moves, provided that the call returns. No claim 
 - The growth chart's figures are each larva's growth, up to 24, on every turn until it hatches. The lead chart's are its exact lead over the brood's average, until the first hatching. All are within their axes. Turning them into pixels is only tested.
 - The turns that are picked for "gained ground" are a whole run on which that larva was in that chamber and gained on every turn, and no other such run gained more. None is picked only if it never gained. The same goes for "lost ground". Ties, and putting it into words, are only tested.
 
-**Best results** (records.stet)
+**Saved games and best results** (bookmark.stet, records.stet)
 
+- Keeping a game's moves replaces those of its own nest, and changes no other nest's.
 - Noting a game changes the records only if it was won, and then only for its own nest, which keeps the fewer of that game's moves and its earlier best. No result is lost or gets worse.
 - The compiler checks that only three small functions write to the browser's storage. What they write is only tested. The proof doesn't cover the storage itself: records that can't be read count as empty, and if two tabs save within a few milliseconds, one win may be lost.
 
@@ -91,7 +92,7 @@ No test listens to the sound.
 |-|-|
 | rules/ | The sun, heat, growth, a turn, and a day with its forecast |
 | puzzles/ | The mounds, the numbered and wild nests, and the search behind hints |
-| game.stet, records.stet | A day with what's in hand, and the best results, as values with claims |
+| game.stet, bookmark.stet, records.stet | A day with what's in hand, the saved games and the best results, as values with claims |
 | session.stet, progress.stet | The vars that hold those, and what the browser keeps |
 | scene/ | The picture, and the layer over it that takes clicks |
 | panel/, results/ | The forecast, the controls and the help, and the charts afterward |

@@ -1,27 +1,19 @@
 // What the browser remembers between visits.
-import json { Json }
 import storage
+import ./bookmark { Bookmark }
 import ./game { Game }
 import ./puzzles/catalog { PuzzleId }
 import ./records { Records }
 import ./rules/nest { Move }
 
-data Bookmark { nest: Text = "", moves: List<Move> = [] }
-Bookmark is Json
-
-live bookmark = storage.slot("bookmark", Bookmark {})
+live bookmark = storage.slot("bookmark", Bookmark())
 live records = storage.slot("records", Records())
 
-pub fn last_played() -> PuzzleId? { catalog.parse(@bookmark.value.nest) }
+pub fn last_played() -> PuzzleId? { @bookmark.value.last_played() }
 
-// Only the latest game is kept, so any other nest starts from dawn.
-pub fn moves_so_far(id: PuzzleId) -> List<Move> {
-  if last_played() == id { @bookmark.value.moves } else { [] }
-}
+pub fn moves_so_far(id: PuzzleId) -> List<Move> { @bookmark.value.moves_in(id) }
 
-pub fn keep_place(id: PuzzleId, moves: [Move]) {
-  @bookmark.set(Bookmark { nest: id.slug(), moves })
-}
+pub fn keep_place(id: PuzzleId, moves: [Move]) { @bookmark.change(it => it.keep(id, moves)) }
 
 pub fn best(id: PuzzleId) -> Size? { @records.value.best(id) }
 

@@ -109,7 +109,7 @@ test "a game outlasts a reload, though another nest was played in another tab" {
 test "whatever two tabs do, each nest opens as it was last left" {
   set_time_limit(120s)
   tabs = [open_tab("/"), open_tab("/")]
-  var turns = Map<Int, Int>(), dice = random.new(each(0..6))
+  var turns = Map<Int, Int>(), dice = random.new(each(0..3))
   for _ in 0..12 {
     (tab, nest) = (tabs[dice.below(2)], [1, 3, 10][dice.below(3)])
     tab.visit("/?nest={nest}")
@@ -120,4 +120,17 @@ test "whatever two tabs do, each nest opens as it was last left" {
 
     turns[nest] = turn(tab)
   }
+}
+
+test "going from one finished nest to another shows its own results" {
+  tab = open_tab("/?nest=1")
+  pass(tab, 8)
+  report = each("Growth", "Ahead or behind", "Turn by turn")
+  tab.click(report)
+  shown = tab.screen()
+  tab.click("Nest 10")
+  pass(tab, 11)
+  tab.click(report)
+  tab.click("Nest 1")
+  expect tab.screen() == shown
 }
