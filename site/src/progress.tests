@@ -134,3 +134,10 @@ test "going from one finished nest to another shows its own results" {
   tab.click("Nest 1")
   expect tab.screen() == shown
 }
+
+test "a win comes back if another tab saves over it in the same instant" {
+  tab = open_tab("/")
+  win_with_a_detour(tab)
+  tab.store(:local, "records", `{"fewest_moves":{"2":1}}`)
+  expect stars(tab, 1) == "2 of 3 stars" and stars(tab, 2) == "3 of 3 stars"
+}
