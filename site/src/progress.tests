@@ -141,3 +141,20 @@ test "a win comes back if another tab saves over it in the same instant" {
   tab.store(:local, "records", `{"fewest_moves":{"2":1}}`)
   expect stars(tab, 1) == "2 of 3 stars" and stars(tab, 2) == "3 of 3 stars"
 }
+
+test "a win that's showing is on record, whatever became of the first save" {
+  tab = open_tab("/")
+  win_with_a_detour(tab)
+  cases: List<(Text?, Text)> = [
+    (none, `{"fewest_moves":{"1":2}}`),
+    ("nonsense", `{"fewest_moves":{"1":2}}`),
+    (`{"fewest_moves":{"1":5}}`, `{"fewest_moves":{"1":2}}`),
+    (`{"fewest_moves":{"1":1}}`, `{"fewest_moves":{"1":1}}`),
+    (`{"fewest_moves":{"wild-7":3}}`, `{"fewest_moves":{"wild-7":3,"1":2}}`),
+  ]
+  (found, mended) = cases[each(0..5)]
+  is_heard = each(true, false)
+  tab.store(:local, "records", found, is_heard: is_heard)
+  if not is_heard { tab.reload() }
+  expect tab.stored(:local, "records") == mended
+}
