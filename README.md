@@ -61,7 +61,7 @@ These hold for any nest and any moves, provided that the call returns. No claim 
 
 - Keeping a game's moves replaces those of its own nest, and changes no other nest's.
 - Noting a game changes the records only if it was won, and then only for its own nest, which keeps the fewer of that game's moves and its earlier best. No result is lost or gets worse.
-- The compiler checks that only three small functions write to the browser's storage. What they write is only tested. The proof doesn't cover the storage itself: records that can't be read count as empty, and if two tabs save within a few milliseconds, one win may be lost.
+- The compiler checks that only three small functions write to the browser's storage. What they write is only tested. The proof doesn't cover the storage itself: what can't be read counts as empty, and if two tabs save within a few milliseconds, one save may be lost. So a win is noted again whenever it's on the screen, which is only tested.
 
 **Hints and wild nests** (puzzles/, game.stet)
 

@@ -155,6 +155,9 @@ test "a win that's showing is on record, whatever became of the first save" {
   (found, mended) = cases[each(0..5)]
   is_heard = each(true, false)
   tab.store(:local, "records", found, is_heard: is_heard)
-  if not is_heard { tab.reload() }
+  expect stars(tab, 1) != "0 of 3 stars"
+
+  // An open page passes over text that it can't read, and goes on showing the records that it had.
+  if not is_heard or found == "nonsense" { tab.reload() }
   expect tab.stored(:local, "records") == mended
 }

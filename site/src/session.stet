@@ -39,6 +39,14 @@ task follow_address {
   }
 }
 
+// A browser has no lock on its storage, so another tab can save over a win. This puts it back.
+task defend_win {
+  run while @day.is_won()
+  restart on @id, progress.best(@id)
+
+  progress.record_win(@game)
+}
+
 fn open(wanted: PuzzleId) {
   step_in()
   nurse.dismiss()
