@@ -65,3 +65,10 @@ test "the diary lists each turn, and goes back to any of them" {
   tab.click("Play turn 2 again")
   expect turn(tab) == 1 and tab.is_visible("Pip in the East porch")
 }
+
+test "the name beside the last line to finish is that of the last larva to hatch" {
+  tab = open_tab("/?nest=10")
+  pass(tab, 11)
+  expect (line(tab, "Bea") else "").ends_with(" 404,26")
+  expect tab.texts(css(".line text[y='26']")) == ["Bea"]
+}
