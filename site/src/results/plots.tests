@@ -14,3 +14,13 @@ test "the names beside the lines stay in the picture, and don't overlap" (
     for index in 1..heights.size { expect heights[index] - heights[index - 1] >= 14.0 }
   }
 }
+
+test "no line ends beside the name of one that stopped earlier" (seed: u32, is_wild: Bool) {
+  puzzle = if is_wild { wild_nest(seed) } else { levels[seed % 10] }
+  plot = growth_plot(played_at_random(Day(puzzle.dawn), seed))
+  ends = plot.lines.filter_map(line => line.get(plot.turns())).map(value => plot.y(value))
+  for larva, line in plot.lines {
+    [(_, y)] = plot.labels().filter(label => label.0 == larva) else panic("a line has one name")
+    if line.size <= plot.turns() { expect ends.all(end => (end - y).abs() >= 14.0) }
+  }
+}
