@@ -106,13 +106,28 @@ pub fn Plot.y(self, value: Int) -> F64 {
   ).round()
 }
 
-// Each name goes beside the end of its line, or just under the name above if they'd overlap.
+// Where each name goes at the right edge, from the top down. A line that gets there has its name
+// beside its end, or just under the name above if they'd overlap.
 pub fn Plot.labels(self) -> List<(Size, F64)> {
-  var labels =
-    List.filled_by(@lines.size, larva => (Size(larva), @y(@lines[larva][@lines[larva].size - 1])))
+  var labels = List<(Size, F64)>(), stopped_short = List<Size>()
+  for larva, line in @lines {
+    if line.get(@turns()) is some(end) {
+      labels.push((larva, @y(end)))
+    } else {
+      stopped_short.push(larva)
+    }
+  }
+
   labels.sort_with((one, other) => one.1 < other.1)
   for index in 1..labels.size {
     labels[index].1 = max(labels[index].1, labels[index - 1].1 + label_height)
+  }
+
+  // The other names take the highest gaps, so that none seems to belong to a longer line.
+  for larva in stopped_short {
+    var y = top
+    while labels.any(label => (label.1 - y).abs() < label_height) { y += 1.0 }
+    labels.insert(labels.count(label => label.1 < y), (larva, y))
   }
 
   labels
