@@ -72,3 +72,10 @@ test "the name beside the last line to finish is that of the last larva to hatch
   expect (line(tab, "Bea") else "").ends_with(" 404,26")
   expect tab.texts(css(".line text[y='26']")) == ["Bea"]
 }
+
+test "a line can be picked out by the keyboard, as it can by the mouse" {
+  tab = open_tab("/")
+  pass(tab, 8)
+  tab.focus(css("[data-larva=Pip]"))
+  expect tab.is_focused(css("[data-larva=Pip]"))
+}
