@@ -1,7 +1,7 @@
 // Reads the results back from the page, for broods of every size, with plugs and without. What they
 // should say is worked out here, from nothing but each larva's growth and chamber on each turn.
 import json
-import test_tabs { BrowserTab, css, open_blank_tab }
+import test_tabs { BrowserTab, css, open_blank_tab, role }
 import ../playing { sample_nests }
 import ../puzzles/catalog { PuzzleId }
 import ../puzzles/mounds { Mound }
@@ -118,5 +118,21 @@ test "the charts, the sentences and the diary tell of the day that was played" {
       sizes(day, larva).find(24) else 12,
       turn => "+{growth[turn + 1] - growth[turn]}",
     )
+  }
+}
+
+test "Tab goes through every line of either chart, in the order of their names" {
+  set_time_limit(120s)
+  id = PuzzleId.level(each(1, 3, 7, 10))
+  tab = open_results(id, played_at_random(Day(id.puzzle().dawn), 1))
+  for report in ["Growth", "Ahead or behind"] {
+    tab.click(report)
+    names = tab.texts(css(".line text"))
+    expect names.size == id.puzzle().dawn.brood.size
+    tab.focus(role(:tabpanel))
+    for name in names {
+      tab.press("tab")
+      expect tab.is_focused(css("[data-larva={name}]"))
+    }
   }
 }
