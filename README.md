@@ -2,7 +2,7 @@
 
 A puzzle in a cutaway ant mound. Larvae grow faster in warmer chambers, and you have twelve turns of daylight to make them all hatch on the same one. There are ten numbered nests, and endless wild ones that can be shared by their addresses.
 
-Click or drag a larva or a plug of soil, point at a marked spot to see the forecast, and click or let go to move. On a touch screen, tap once to look and again to move. Tab and Enter work too. When the forecast's rows line up, let the day run. Afterward, a chart shows where each larva gained or lost ground.
+Click or drag a larva or a plug of soil, point at a marked spot to see the forecast, and click or let go to move. On a touch screen, tap once to look and again to move. Tab and Enter work too. When the forecast's rows line up, let the day run. Afterward, a chart shows where each larva gained or lost ground. Point at a line, or Tab to it, to see it alone.
 
 It's written in Stet, whose pages are experimental and have been tried mostly in Chromium.
 

@@ -8,8 +8,9 @@ text { fill: var(--muted-foreground); font-size: 11px; text-anchor: middle; domi
 .move rect { fill: #fff7e610; }
 .move text { font-size: 10px; }
 
-.line { transition: opacity 0.15s; }
+.line { outline: none; transition: opacity 0.15s; }
 .line text { fill: var(--larva); font-size: 13px; font-weight: 700; text-anchor: start; cursor: default; }
 polyline { fill: none; stroke: var(--larva); stroke-width: 2.5; stroke-linejoin: round; stroke-linecap: round; }
 circle { fill: var(--climate); stroke: var(--background); stroke-width: 1.5; }
-svg:has(.line:hover) .line:not(:hover) { opacity: 0.2; }
+svg:has(.line:is(:hover, :focus-visible)) .line:not(:hover, :focus-visible) { opacity: 0.2; }
+.line:focus-visible text { text-decoration: underline; }

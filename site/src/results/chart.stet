@@ -5,7 +5,7 @@ import ./plots { Plot, bottom, left, right }
 
 pub view Chart(day: Day, plot: Plot) {
   <figure>
-    <svg viewBox="0 0 456 232" role="img" aria-label="{plot.title}, by turn">
+    <svg viewBox="0 0 456 232" role="group" aria-label="{plot.title}, by turn">
       <Axes plot={plot}/>
       for turn in 1..=plot.turns() if day.moves[turn - 1] != :wait {
         <g class="move" transform="translate({plot.x(turn - 1)} 0)">
@@ -44,7 +44,14 @@ view Line(day: Day, plot: Plot, larva: Size, label_y: F64) {
   values = plot.lines[larva]
   points = List.filled_by(values.size, turn => "{plot.x(turn)},{plot.y(values[turn])}")
 
-  <g class="line" data-larva={brood.name(larva)} style.--larva={brood.color(larva)}>
+  <g
+    class="line"
+    role="img"
+    aria-label="{brood.name(larva)}'s line"
+    tabindex="0"
+    data-larva={brood.name(larva)}
+    style.--larva={brood.color(larva)}
+  >
     <polyline points={points.join(" ")}/>
     for turn in 1..values.size {
       <circle
