@@ -48,7 +48,7 @@ These hold for any nest and any moves, provided that the call returns. No claim 
 
 **The forecast** (rules/day.stet, game.stet)
 
-- The game's forecast is of the move from the spot that's held to the one that's aimed at, or else of waiting. Apart from going back, nothing can change a game's day except by making that very move. Choosing a spot makes it only if that spot was aimed at already. Passing the player's clicks, drags and keys on to the game is only tested.
+- The game's forecast is of the move from the spot that's held to the one that's aimed at, or else of waiting. Apart from going back, nothing can change a game's day except by making that very move. With an empty hand, choosing the two ends of any allowed move brings up its forecast, and choosing a spot makes the move only if that spot was aimed at already. Passing the player's clicks, drags and keys on to the game is only tested.
 - After a move and any number of waits, every temperature, plug and larva is as that move's forecast had it. The day ends on the forecast turn, and is won just if the forecast was. The verdict's wording is only tested.
 - Working out a forecast always ends, and never panics.
 
@@ -59,13 +59,13 @@ These hold for any nest and any moves, provided that the call returns. No claim 
 
 **Saved games and best results** (bookmark.stet, records.stet)
 
-- Keeping a game's moves replaces those of its own nest, and changes no other nest's.
+- Keeping a game's moves replaces those of its own nest, and changes no other nest's. Moves that were played in a nest can always be taken up there again.
 - Noting a game changes the records only if it was won, and then only for its own nest, which keeps the fewer of that game's moves and its earlier best. No result is lost or gets worse.
 - The compiler checks that only three small functions write to the browser's storage. What they write is only tested. The proof doesn't cover the storage itself: what can't be read counts as empty, and if two tabs save within a few milliseconds, one save may be lost. So a win is noted again whenever it's on the screen, which is only tested.
 
 **Hints and wild nests** (puzzles/, game.stet)
 
-- A hint's move is allowed, and is the next on a line that wins from the present position, with as many more moves as the hint counts. It becomes the move that's forecast, and isn't made for you. If waiting would win, the hint is to wait. A hint to undo goes back to a turn from which there's a win, and isn't given while you're on a line that's already known. The search can miss a win, so a hint to undo doesn't mean that there's none.
+- A hint's move is allowed, and is the next on a line that wins from the present position, with as many more moves as the hint counts. It becomes the move that's forecast, and isn't made for you. If waiting would win, the hint is to wait. A hint to undo goes back to the latest turn from which a win is known, and isn't given while you're on a line that's already known. The search can miss a win, so a hint to undo doesn't mean that there's none.
 - The search for a hint always ends, and so does digging a wild nest. That tries at most 200 drafts, and then falls back on the nest of seed 0. When the first 100,000 seeds were tried, none needed more than 35.
 
 ## What's checked as the page runs

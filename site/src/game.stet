@@ -36,6 +36,11 @@ pub fn Game.new(id: PuzzleId, moves: [Move]) -> Game {
   claim result.id == id and result.puzzle.dawn == id.puzzle().dawn
   claim result.day.moves == moves or result.day.turn() == 0
 
+  // A game that was really played in this nest is never dropped.
+  claim every played: Day {
+    if played.nests[0] == id.puzzle().dawn and played.moves == moves { result.day.moves == moves }
+  }
+
   puzzle = id.puzzle()
   day = Day(puzzle.dawn).followed_by(moves) else Day(puzzle.dawn)
   Game { id, adviser: Adviser(puzzle), puzzle, day }
@@ -63,16 +68,23 @@ pub fn Game.forecast(self) -> Day {
 pub fn Game.can_drop(self, spot: Spot) -> Bool { allowed_move(@day.now(), @held, spot) is not none }
 
 pub fn Game.lift(edit self, spot: Spot) {
+  claim @held == spot and @aim is none
+
   @aim = none
   @held = spot
 }
 
 pub fn Game.put_down(edit self) {
+  claim @held is none and @planned() == :wait
+
   @aim = none
   @held = none
 }
 
 pub fn Game.aim_at(edit self, spot: Spot) {
+  claim @held == old @held
+  claim @aim == (if allowed_move(@day.now(), @held, spot) is none { old @aim } else { some(spot) })
+
   if @can_drop(spot) { @aim = spot }
 }
 
@@ -114,6 +126,19 @@ pub fn Game.choose(edit self, spot: Spot) -> Response {
   }
 
   :changed_hand
+}
+
+// With an empty hand, choosing the two ends of any move that's allowed shows its forecast.
+pub proof fn every_move_can_be_chosen(game: Game, move: Move, from: Spot, to: Spot) {
+  require game.held is none and game.day.now().refusal(move) is none
+  require ends_of(game.day.now(), move) == some((from, to))
+  claim after_choosing(after_choosing(game, from), to).planned() == move
+}
+
+spec fn after_choosing(game: Game, spot: Spot) -> Game {
+  var next = game
+  _ = next.choose(spot)
+  next
 }
 
 pub fn Game.rewind(edit self, turn: Size) {

@@ -50,6 +50,11 @@ pub fn Adviser.advise(edit self, day: Day) -> Advice {
     if win.begins_like(day, day.turn()) { result is :play(_, _) }
   }
 
+  // Nobody is sent further back than the last turn that they shared with a known win.
+  claim if result is :go_back(turn) {
+    every win in @wins { not win.begins_like(day, turn + 1) }
+  }
+
   // This comes before the known wins, since a wild nest's solution can end in moves it doesn't
   // need.
   left_alone = day.forecast(:wait)
@@ -81,6 +86,7 @@ fn turns_in_common(win: Day, day: Day) -> Size {
   claim result <= day.turn()
   claim if win.begins_like(day, day.turn()) { result == day.turn() }
   claim if win.nests[0] == day.nests[0] { win.begins_like(day, result) }
+  claim not win.begins_like(day, result + 1)
 
   for turn, move in day.moves {
     if win.moves.get(turn) != move { return turn }

@@ -5,7 +5,11 @@ import ./mounds { Mound }
 // Once `solution` runs out, the rest of the day is spent waiting.
 pub data Puzzle { title: Text, lesson: Text, mound: Mound, dawn: Nest, solution: List<Move> }
 
-pub fn Puzzle.par(self) -> Size { count_moves(@solution) }
+pub fn Puzzle.par(self) -> Size {
+  claim result == @solution.count(move => move is :carry(_, _) | :shift(_, _))
+
+  count_moves(@solution)
+}
 
 // The stars for a win in this many moves.
 pub fn Puzzle.stars(self, moves: Size) -> Int {

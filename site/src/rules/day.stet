@@ -50,7 +50,18 @@ pub fn Day.followed_by(take self, moves: [Move]) -> Day? {
     day.nests[0] == old @nests[0] and day.moves == old @moves + moves
   }
 
+  // Moves that were played once can always be played again.
+  claim every whole: Day {
+    if whole.nests[0] == old @nests[0] and whole.moves == old @moves + moves { result is not none }
+  }
+
   for move in moves {
+    prove every whole: Day {
+      if whole.begins_like(self, @turn()) { whole.nests[@turn()] == @now() }
+    } by {
+      if whole.begins_like(self, @turn()) { same_moves_same_nest(whole, self, @turn()) }
+    }
+
     if not @play(move) { return none }
   }
 
