@@ -11,6 +11,12 @@ It's written in Stet, whose pages are experimental and have been tried mostly in
     stet prove          # proves the claims
     stet release        # writes the site to site/dist
 
+## Open questions
+
+- **Should a wild nest's par be the least possible?** It's always 3, but most can be won in two moves, and about one in seven in one. Digging harder ones would change the nests behind shared addresses and saved games.
+- **Should a hint always give the shortest win?** It may say that you'll need three moves where two would do, and now and then it says to undo though there's a win. Trying every line would be much slower.
+- **Should Restart ask first?** It discards that nest's game at once, as does going back to a turn from the diary, and there's no redo.
+
 ## The rules
 
 Each turn has four steps.
@@ -27,7 +33,7 @@ The brief left these open:
 - Waiting is allowed, and doesn't count as a move. Undo and hints are free.
 - A win within par earns three stars, and one within two more moves earns two. A numbered nest's par is the least possible, while a wild nest's may be beaten.
 - Ground is measured against the brood's average, up to the first hatching. Growth past 24 doesn't count. Each larva's sentence tells of its greatest gain and its greatest loss, or the earlier of two that tie.
-- The browser keeps your best result and your latest game for each nest, so a nest opens as you left it.
+- The browser keeps your best result and your latest game for each nest, so a nest opens as you left it. If two tabs play the same nest, the last to move is kept.
 
 ## What's proved
 
@@ -65,7 +71,7 @@ These hold for any nest and any moves, provided that the call returns. No claim 
 
 **Hints and wild nests** (puzzles/, game.stet)
 
-- A hint's move is allowed, and is the next on a line that wins from the present position, with as many more moves as the hint counts. It becomes the move that's forecast, and isn't made for you. If waiting would win, the hint is to wait. A hint to undo goes back to the latest turn from which a win is known, and isn't given while you're on a line that's already known. The search can miss a win, so a hint to undo doesn't mean that there's none.
+- A hint's move is allowed, and is the next on a line that wins from the present position, with as many more moves as the hint counts. It becomes the move that's forecast, and isn't made for you. If waiting would win, the hint is to wait. A hint to undo goes back to the latest turn from which a win is known, and isn't given while you're on a line that's already known. The search can miss a win, and those that it found are forgotten when the nest is opened again, so a hint to undo doesn't mean that there's none.
 - The search for a hint always ends, and so does digging a wild nest. That tries at most 200 drafts, and then falls back on the nest of seed 0. When the first 100,000 seeds were tried, none needed more than 35.
 
 ## What's checked as the page runs
@@ -78,6 +84,7 @@ These hold for any nest and any moves, provided that the call returns. No claim 
 - Everything that the page draws, and how it hears the player. Page tests read back the thermometers, flows, forecast, stars and saved games.
 - Whole games are played in all ten nests and three wild ones, by clicks, drags, taps, keys, hints, undo, reloading and letting the day run. The forecast on the screen is compared with each turn that follows, and its verdict with the outcome.
 - In the same nests, both charts, the sentences and the diary's figures are compared with a plain model.
+- Tab reaches each line of a chart, and no line ends beside the name of one that stopped earlier.
 - Nothing is in hand while the day runs by itself.
 - Each numbered nest can be won at par, and trying every shorter game finds no win.
 - Digging a wild nest succeeds for a sample of seeds, and three addresses still open the nests that they always have.

@@ -12,7 +12,7 @@ import ./scene/scene { Scene }
 import ./session
 import ./sound
 
-// Nothing else writes to what the browser keeps, so no handler can go around `Records.note`.
+// Nothing else writes to what the browser keeps. What these three write is only tested.
 claim never uses Storage.set except [progress.keep_place, progress.record_win, sound.toggle]
 
 view Page() {

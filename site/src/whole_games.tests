@@ -139,7 +139,7 @@ test "however a game is played, each move and the outcome are as they were forec
   steps += [:think_better, :hint, :take_back, :run_and_pause, :reload]
   dice.shuffle(edit steps)
   for step in steps {
-    // Without a pause, lifting what was just set down would be ignored as a double click.
+    // Without a pause, a tap where a drag of the mouse has just ended is ignored as a double press.
     wait(1s)
     if day.now().is_over() { undo(tab, edit day) }
     move = dice.choice(day.now().allowed_moves()[1..]) else panic("there's nothing to move")

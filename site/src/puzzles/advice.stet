@@ -44,7 +44,7 @@ pub fn Adviser.advise(edit self, day: Day) -> Advice {
   // Nobody who would win by waiting is told that they need another move.
   claim if day.forecast(:wait).is_won() { result == :play(:wait, 0) }
 
-  // No win is forgotten, so whoever follows one hint is never sent back by the next.
+  // An adviser forgets no win, so whoever follows one of its hints isn't sent back by its next.
   claim @wins[..(old @wins).size] == old @wins
   claim every win in old @wins {
     if win.begins_like(day, day.turn()) { result is :play(_, _) }

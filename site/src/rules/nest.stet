@@ -183,13 +183,7 @@ pub fn Nest.allowed_moves(self) -> List<Move> {
 
   var moves: List<Move> = [:wait]
   for larva in 0..@brood.size {
-    for chamber in 0..@heat.size {
-      invariant every move: Move {
-        if move is :carry(carried, to) and carried == larva and to < chamber { moves.has(move) }
-      }
-
-      moves.push(:carry(larva, chamber))
-    }
+    for chamber in 0..@heat.size { moves.push(:carry(larva, chamber)) }
   }
 
   for from, tunnel in @tunnels {

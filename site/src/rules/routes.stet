@@ -53,7 +53,6 @@ pub fn route(tunnels: [Tunnel], start: Size, goal: Size) -> List<Size>? {
     (walk, here) = (copy walks[tried], reached[tried])
     if here == goal { return walk }
     for done, tunnel in tunnels {
-      invariant reached.size + count_unexplored(tunnels, reached) <= tunnels.size + 1
       invariant has_neighbors(reached, tunnels[..done], here)
 
       next = far_end(tunnel, here) else continue
