@@ -37,6 +37,16 @@ pub fn pass(tab: BrowserTab, turns: Int) {
   for _ in 0..turns { tab.click("Wait a turn") }
 }
 
+// Asks for a hint and plays it, on every turn that's left. It doesn't heed a hint to undo.
+pub fn follow_hints(tab: BrowserTab, reloads: Bool = false) {
+  while not tab.is_visible(css(".outcome")) {
+    if reloads { tab.reload() }
+    for key in ["h", "n"] { tab.press(key) }
+  }
+}
+
+pub fn stars_won(tab: BrowserTab) -> Text { tab.name_of(css(".outcome .stars")) }
+
 pub fn run_out_the_day(tab: BrowserTab) {
   tab.click("Let the day run")
   wait(7s)

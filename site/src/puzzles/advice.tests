@@ -1,5 +1,5 @@
 import test_tabs { css, open_tab }
-import ../playing { move, pass, prompt, turn }
+import ../playing { follow_hints, move, pass, prompt, stars_won, turn }
 import ./campaign { levels }
 
 test "after a stray first move, following the hints still wins" {
@@ -61,4 +61,30 @@ test "hints don't cost a star when one more move would make par" with test_tabs 
   }
 
   expect tab.name_of(css(".outcome .stars")) == "3 of 3 stars"
+}
+
+test "hints find two moves that win, though both come late in the day" with test_tabs {
+  tab = open_tab("/?nest=6")
+  pass(tab, 1)
+  follow_hints(tab)
+  expect stars_won(tab) == "3 of 3 stars" and tab.is_visible("2 moves · par 2")
+}
+
+test "hints find two moves that win, though the page is reloaded before each" with test_tabs {
+  tab = open_tab("/?nest=8")
+  move(tab, "Plug in the East porch–Pantry tunnel", "The top door")
+  follow_hints(tab, reloads: each(false, true))
+  expect stars_won(tab) == "3 of 3 stars" and tab.is_visible("3 moves · par 3")
+}
+
+test "a hint doesn't say to undo when two moves would win" with test_tabs {
+  tab = open_tab("/?nest=wild-13")
+  move(tab, "Plug in the East porch–Pantry tunnel", "The east door")
+  tab.click("Hint")
+  expect prompt(tab) == "Plug the top door. You'll need 1 more move after that."
+  expect tab.name_of(css(".target[aria-pressed=true]")) == "Plug in the east door"
+  for key in ["n", "h", "n", "h"] { tab.press(key) }
+  expect turn(tab) == 3 and prompt(tab) == "Plug the west door, and then let the day run."
+  follow_hints(tab)
+  expect tab.has_text(css(".outcome"), "hatched together on turn 9!")
 }
