@@ -30,6 +30,11 @@ spec fn Advice.leads_to(self, day: Day, win: Day) -> Bool {
   }
 }
 
+// Whether the advice is a move, whose plan has at most this many, including that one.
+pub spec fn Advice.counts_at_most(self, moves: Int) -> Bool {
+  self is :play(move, more) and (if move == :wait { more } else { more + 1 }) <= moves
+}
+
 pub spec fn Adviser.knows_a_win_by(self, advice: Advice, day: Day) -> Bool {
   any win in @wins { win.is_won() and advice.leads_to(day, win) }
 }
@@ -43,6 +48,13 @@ pub fn Adviser.advise(edit self, day: Day) -> Advice {
 
   // Nobody who would win by waiting is told that they need another move.
   claim if day.forecast(:wait).is_won() { result == :play(:wait, 0) }
+
+  // Nobody who can win in two more moves is told to undo, or to make more than the fewest.
+  claim every win: Day {
+    if day.can_end_in(win) and count_moves(win.moves[day.turn()..]) <= 2 {
+      result.counts_at_most(count_moves(win.moves[day.turn()..]))
+    }
+  }
 
   // An adviser forgets no win, so whoever follows one of its hints isn't sent back by its next.
   claim @wins[..(old @wins).size] == old @wins

@@ -4,7 +4,10 @@ import ../rules/samples { can_win }
 import ./campaign { levels }
 import ./wild { wild_nest }
 
-test "where one move would win, on any turn, the search takes no more" (seed: u32, is_wild: Bool) {
+test "where two moves would win, on any turns, the search takes no more" (
+  seed: u32,
+  is_wild: Bool,
+) {
   set_time_limit(120s)
   puzzle = if is_wild { wild_nest(seed) } else { levels[seed % 10] }
   var day = Day(puzzle.dawn), dice = random.new(seed)
@@ -21,7 +24,7 @@ test "where one move would win, on any turn, the search takes no more" (seed: u3
       break
     }
 
-    fewest = [0, 1].first_where(moves => can_win(day.now(), moves)) else continue
+    fewest = [0, 1, 2].first_where(moves => can_win(day.now(), moves)) else continue
     expect solve(day).map(win => count_moves(win.moves[day.turn()..])) == fewest
   }
 }

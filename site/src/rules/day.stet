@@ -44,6 +44,11 @@ pub spec fn Day.begins_like(self, other: Day, turns: Int) -> Bool {
     and (every turn in 0..turns { @moves[turn] == other.moves[turn] })
 }
 
+// Whether `win` is a won day that goes on from this one.
+pub spec fn Day.can_end_in(self, win: Day) -> Bool {
+  win.is_won() and win.begins_like(self, @turn())
+}
+
 // The day after these moves, or none if one of them isn't allowed.
 pub fn Day.followed_by(take self, moves: [Move]) -> Day? {
   claim if result is some(day) {
