@@ -1,5 +1,5 @@
 // What a hint says.
-import ../rules/day { Day, count_moves, same_moves_same_nest }
+import ../rules/day { Day, count_moves, same_moves_same_nest, wins_go_on_from_here }
 import ../rules/nest { Move, Nest }
 import ./puzzle { Puzzle }
 import ./solver { solve }
@@ -47,19 +47,26 @@ pub fn Adviser.advise(edit self, day: Day) -> Advice {
   claim if result is :play(move, _) { day.now().refusal(move) is none }
 
   // Nobody who would win by waiting is told that they need another move.
-  claim if day.forecast(:wait).is_won() { result == :play(:wait, 0) }
-
-  // Nobody who can win in two more moves is told to undo, or to make more than the fewest.
-  claim every win: Day {
-    if day.can_end_in(win) and count_moves(win.moves[day.turn()..]) <= 2 {
-      result.counts_at_most(count_moves(win.moves[day.turn()..]))
+  claim if day.forecast(:wait) returns left_alone and left_alone.is_won() {
+    result == :play(:wait, 0)
+  } by {
+    prove if day.forecast(:wait) returns win and win.is_won() {
+      day.can_end_in(win) and win.moves_after(day.turn()) == 0 and result.counts_at_most(0)
     }
   }
 
-  // An adviser forgets no win, so whoever follows one of its hints isn't sent back by its next.
+  // Nobody who can win in two more moves is told to undo, or to make more than the fewest.
+  claim every win: Day {
+    if day.can_end_in(win) and win.moves_after(day.turn()) <= 2 {
+      result.counts_at_most(win.moves_after(day.turn()))
+    }
+  }
+
+  // An adviser forgets no win, so whoever follows one of its hints isn't sent back by its next, or
+  // given a longer way.
   claim @wins[..(old @wins).size] == old @wins
   claim every win in old @wins {
-    if win.begins_like(day, day.turn()) { result is :play(_, _) }
+    if win.begins_like(day, day.turn()) { result.counts_at_most(win.moves_after(day.turn())) }
   }
 
   // Nobody is sent further back than the last turn that they shared with a known win.
@@ -67,26 +74,43 @@ pub fn Adviser.advise(edit self, day: Day) -> Advice {
     every win in @wins { not win.begins_like(day, turn + 1) }
   }
 
-  // This comes before the known wins, since a wild nest's solution can end in moves it doesn't
-  // need.
-  left_alone = day.forecast(:wait)
-  if left_alone.is_won() {
-    if not @wins.has(left_alone) { @wins.push(left_alone) }
-    return next_step(left_alone, day)
+  // Even on the way to a known win, there may be a shorter one.
+  if solve(day) is some(found) and not @wins.has(found) { @wins.push(found) }
+  if shortest_from(day, @wins) is some(win) { return next_step(win, day) }
+  :go_back(@wins.map(win => turns_in_common(win, day)).max() else 0)
+}
+
+// Whoever plays a hint has either won, or gets a next hint that counts no more moves than the
+// first said were left. So following hints wins, within the first one's count.
+pub fn hints_keep_their_word(take adviser: Adviser, take day: Day) -> ProofOnly<Bool> {
+  require not day.now().is_over() and day.nests[0] == adviser.dawn
+  claim result
+
+  :play(move, more) = adviser.advise(day) else return proof_only(true)
+  _ = day.play(move)
+  proof wins_go_on_from_here(day)
+  if day.now().is_over() { return proof_only(day.is_won()) }
+  next = adviser.advise(day)
+  proof_only(next.counts_at_most(more))
+}
+
+// Of the wins that go on from this day, the first with the fewest moves left.
+fn shortest_from(day: Day, wins: [Day]) -> Day? {
+  proved require every win in wins { win.nests[0] == day.nests[0] }
+  claim if result is some(shortest) { wins.has(shortest) and shortest.begins_like(day, day.turn()) }
+  claim every win in wins {
+    if win.begins_like(day, day.turn()) {
+      result is some(shortest) and shortest.moves_after(day.turn()) <= win.moves_after(day.turn())
+    }
   }
 
-  if @wins.first_where(win => turns_in_common(win, day) == day.turn()) is some(known) {
-    return next_step(known, day)
-  }
-
-  found = solve(day) else return :go_back(@wins.map(win => turns_in_common(win, day)).max() else 0)
-  @wins.push(found)
-  next_step(found, day)
+  in_reach = wins.filter(win => turns_in_common(win, day) == day.turn())
+  in_reach.min_by(win => win.moves_after(day.turn()))
 }
 
 fn next_step(win: Day, day: Day) -> Advice {
   proved require win.is_won() and win.begins_like(day, day.turn()) and not day.now().is_over()
-  claim result.leads_to(day, win)
+  claim result.leads_to(day, win) and result.counts_at_most(win.moves_after(day.turn()))
   claim result is :play(move, _) and day.now().refusal(move) is none
 
   turn = day.turn()

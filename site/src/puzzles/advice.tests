@@ -18,7 +18,10 @@ test "after a stray first move, following the hints still wins" {
   expect day.is_won()
 }
 
-test "the search finds a win by itself" { expect solve(Day(levels[each(0..5)].dawn)) is not none }
+test "the search finds a win by itself, even one that takes three or four moves" {
+  set_time_limit(120s)
+  expect solve(Day(levels[each(0..levels.size)].dawn)) is not none
+}
 
 test "a hint sets up its move and shows its forecast, without making it" with test_tabs {
   tab = open_tab("/?nest=5")
@@ -47,7 +50,9 @@ test "when no win is found, the hint says how far to go back" with test_tabs {
 test "once the brood is lined up, a hint asks for no more moves" with test_tabs {
   // The third move of this nest's own solution isn't needed.
   tab = open_tab("/?nest=wild-26")
-  for key in ["h", "n", "h", "n", "h", "n"] { tab.press(key) }
+  pass(tab, 1)
+  move(tab, "Moss in the West porch", "Hall")
+  move(tab, "Plug in the Hall–Cellar tunnel", "The Attic–West porch tunnel")
   expect prompt(tab).starts_with("They're lined up.") and tab.is_visible("2 moves · par 3")
   tab.click("Hint")
   expect prompt(tab) == "There's nothing left to do but let the day run."

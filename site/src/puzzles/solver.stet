@@ -1,5 +1,6 @@
-// Looks for a way to win. The search only proposes one, and the rules decide whether it works.
-import ../rules/day { Day }
+// Looks for a way to win. Every short line is tried. Beyond those, a search only proposes one, and
+// the rules decide whether it works.
+import ../rules/day { Day, wins_go_on_from_here }
 import ../rules/larva { maturity }
 import ../rules/nest { Move, Nest }
 import ../rules/sun { last_turn }
@@ -11,23 +12,59 @@ data Line { nest: Nest, moves: List<Move>, shortfall: Int }
 
 // A won day that goes on from this one.
 pub fn solve(day: Day) -> Day? {
-  claim if result is some(finished) { finished.is_won() and finished.begins_like(day, day.turn()) }
+  claim if result is some(finished) { day.can_end_in(finished) }
+  claim if short_win(day) is some(shortest) { result == shortest }
 
-  day.won_by(one_move_win(day.now()) else try search(day.now()))
+  short_win(day) else try day.won_by(try search(day.now()))
 }
 
-// Tries every move on every turn. `search` takes the first line that works, so it would spend
-// several moves now sooner than wait for the right turn to make one.
-fn one_move_win(take nest: Nest) -> List<Move>? {
-  var waits = List<Move>()
-  for _ in nest.turn..last_turn {
-    if nest.is_over() or nest.any_hatched() { break }
-    for move in nest.allowed_moves() {
-      if shortfall(nest.after(move)) == 0 { return waits + [move] }
+// The win with the fewest moves, if that's at most two more. Trying every line of three would take
+// far too long.
+pub fn short_win(day: Day) -> Day? {
+  claim if result is some(found) { day.can_end_in(found) and found.moves_after(day.turn()) <= 2 }
+  claim every win: Day {
+    if day.can_end_in(win) and win.moves_after(day.turn()) <= 2 {
+      result is some(found) and found.moves_after(day.turn()) <= win.moves_after(day.turn())
+    }
+  }
+
+  var trial = copy day
+  win_within(edit trial, 0) else win_within(edit trial, 1) else try win_within(edit trial, 2)
+}
+
+// Tries every way of making at most this many more moves, on any turns, and takes each one back.
+fn win_within(edit day: Day, moves: Size) -> Day? {
+  decreases last_turn - day.now().turn
+  claim day == old day
+  claim if result is some(found) {
+    day.can_end_in(found) and found.moves_after(day.turn()) <= moves
+  }
+
+  claim every win: Day {
+    if day.can_end_in(win) and win.moves_after(day.turn()) <= moves { result is not none }
+  }
+
+  proof wins_go_on_from_here(day)
+
+  // The first hatching settles the day.
+  if day.now().is_over() or day.now().any_hatched() {
+    return if day.is_won() { day } else { none }
+  }
+
+  turn = day.turn()
+  choices: List<Move> = if moves == 0 { [:wait] } else { day.now().allowed_moves() }
+  for tried, move in choices {
+    invariant day == old day
+    invariant every win: Day {
+      if day.can_end_in(win) and win.moves_after(turn) <= moves {
+        choices[tried..].has(win.moves[turn])
+      }
     }
 
-    waits.push(:wait)
-    nest = nest.after(:wait)
+    _ = day.play(move)
+    found = win_within(edit day, if move == :wait { moves } else { moves - 1 })
+    day.rewind(turn)
+    if found is not none { return found }
   }
 
   none

@@ -160,6 +160,25 @@ pub proof fn same_moves_same_nest(one: Day, other: Day, turn: Size) {
   if turn > 0 { same_moves_same_nest(one, other, turn - 1) }
 }
 
+// A day that can end in a win is won already, or else allows that win's next move.
+pub proof fn wins_go_on_from_here(day: Day) {
+  claim every win: Day {
+    if day.can_end_in(win) {
+      if day.now().is_over() or day.now().any_hatched() {
+        day.is_won()
+      } else {
+        day.turn() < win.turn() and day.now().refusal(win.moves[day.turn()]) is none
+      }
+    }
+  } by {
+    if day.can_end_in(win) {
+      prove every turn in 0..=day.turn() { win.nests[turn] == day.nests[turn] } by {
+        same_moves_same_nest(win, day, turn)
+      }
+    }
+  }
+}
+
 pub fn Day.hatch_turn(self, larva: Size) -> Size? {
   claim if result is some(turn) { @nests[turn].brood[larva].growth >= 24 }
   claim every turn in 0..(result else @nests.size) { @nests[turn].brood[larva].growth < 24 }
@@ -187,3 +206,5 @@ pub fn Day.gain(self, larva: Size, turn: Size) -> Int {
 
 // Waiting is free, so only carrying and shifting count.
 pub fn count_moves(moves: [Move]) -> Size { moves.count(move => move != :wait) }
+
+pub fn Day.moves_after(self, turn: Size) -> Size { count_moves(@moves[turn..]) }
