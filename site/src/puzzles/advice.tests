@@ -92,4 +92,5 @@ test "a hint doesn't say to undo when two moves would win" with test_tabs {
   expect turn(tab) == 3 and prompt(tab) == "Plug the west door, and then let the day run."
   follow_hints(tab)
   expect tab.has_text(css(".outcome"), "hatched together on turn 9!")
+  expect stars_won(tab) == "2 of 3 stars" and tab.is_visible("3 moves · par 2")
 }
