@@ -1,7 +1,7 @@
 // Endless nests, each made from a seed. Larvae don't affect the heat, so a puzzle can be built
 // backward: play some moves at random, and then give each larva the age that those moves suit.
 import random { Rng }
-import ../rules/day { Day }
+import ../rules/day { Day, count_moves }
 import ../rules/larva { Growth, maturity }
 import ../rules/nest { Move, Nest }
 import ./mounds { Mound, chimney, citadel, hillock, ring }
@@ -18,6 +18,11 @@ const spare_seed = 0
 pub fn wild_nest(seed: Int, drafts: Size = max_drafts) -> Puzzle {
   claim terminates
   claim result.solved() is not none and result.par() == 3
+
+  // Nobody can beat par.
+  claim every win: Day {
+    if win.is_won() and win.nests[0] == result.dawn { count_moves(win.moves) >= result.par() }
+  }
 
   title = "Wild Nest {seed}"
   if first_fit(seed, drafts, title) is some(puzzle) { return puzzle }

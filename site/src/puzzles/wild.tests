@@ -1,11 +1,18 @@
 import test_tabs { css, open_tab }
 import ../playing { follow_hints, prompt, residents, stars_won }
+import ../rules/samples { can_win }
 
 test "every wild nest is won by its solution, and not by waiting" (seed: u32) {
   puzzle = wild_nest(seed)
   day = Day(puzzle.dawn).followed_by(puzzle.solution) else panic("a move was refused")
   expect day.is_won() and puzzle.par() == 3
   expect not Day(puzzle.dawn).left_alone().is_won()
+}
+
+test "no wild nest can be won in fewer moves than its par" (seed: u32) {
+  set_time_limit(120s)
+  puzzle = wild_nest(seed)
+  expect not can_win(puzzle.dawn, puzzle.par() - 1)
 }
 
 // Shared addresses and saved games rely on these never changing.
