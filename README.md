@@ -13,7 +13,6 @@ It's written in Stet, whose pages are experimental and have been tried mostly in
 
 ## Open questions
 
-- **Should a wild nest's par be the least possible?** It's always 3, but most can be won in two moves, and about one in seven in one. Digging harder ones would change the nests behind shared addresses and saved games.
 - **Should Restart ask first?** It discards that nest's game at once, as does going back to a turn from the diary, and there's no redo.
 
 ## The rules
@@ -30,7 +29,8 @@ The day ends when all have hatched, or after turn 12. The forecast shows the res
 The brief left these open:
 
 - Waiting is allowed, and doesn't count as a move. Undo and hints are free.
-- A win within par earns three stars, and one within two more moves earns two. A numbered nest's par is the least possible, while a wild nest's may be beaten.
+- A win within par earns three stars, and one within two more moves earns two. Par is the fewest moves that win from dawn, which in a wild nest is 1, 2 or 3. Stars aren't saved, so an old win's go by that par too.
+- An address always opens the same nest, even an easy one, and a saved game opens at the same position.
 - Whenever at most two more moves would win, on any turns, a hint follows a win with the fewest. A win that needs three or more may be missed, or forgotten when the nest is reloaded or opened again. So a plan of four or more moves needn't be the shortest, and a hint to undo means only that there's no win in two.
 - Ground is measured against the brood's average, up to the first hatching. Growth past 24 doesn't count. Each larva's sentence tells of its greatest gain and its greatest loss, or the earlier of two that tie.
 - The browser keeps your best result and your latest game for each nest, so a nest opens as you left it. If two tabs play the same nest, the last to move is kept.
@@ -74,12 +74,14 @@ These hold for any nest and any moves, provided that the call returns. No claim 
 - A hint's move is allowed, and is the next on a line that wins from the present position, with as many more moves as the hint counts. It becomes the move that's forecast, and isn't made for you. If waiting would win, the hint is to wait. A hint to undo goes back to the latest turn from which a win is known, and isn't given while you're on a line that's already known.
 - If at most two more moves would win, a hint never says to undo, and counts no more moves than the fewest that win. That holds whichever wins are known already, so also after an undo or a reload.
 - Whoever plays a hint has either won, or gets a next hint that counts no more moves than the first said were left. So following hints wins, within the first one's count. A reload in between isn't covered.
+- A wild nest can be won at its par, which is at most 3, and in no fewer moves. Its lesson's wording is only tested.
+- In any nest, the first hint at dawn counts no more moves than par, so following hints from there makes par.
 - The search for a hint always ends, and so does digging a wild nest. That tries at most 200 drafts, and then falls back on the nest of seed 0. When the first 100,000 seeds were tried, none needed more than 35.
 
 ## What's checked as the page runs
 
 - Each wild nest is played through as it's dug, and is only offered if that wins in three moves.
-- Each line of three or more moves that the search proposes is played through before a hint uses it. So is a nest's own solution, whenever the nest is opened.
+- Each line of three or more moves that the search proposes is played through before a hint uses it. So are a nest's own solution and the three moves that a wild one was dug around, whenever the nest is opened.
 
 ## What's only tested
 
@@ -89,8 +91,7 @@ These hold for any nest and any moves, provided that the call returns. No claim 
 - Tab reaches each line of a chart, and no line ends beside the name of one that stopped earlier.
 - Nothing is in hand while the day runs by itself.
 - Each numbered nest can be won at par, and trying every shorter game finds no win.
-- Digging a wild nest succeeds for a sample of seeds, and three addresses still open the nests that they always have.
-- Following the hints makes par or better from dawn.
+- For a sample of seeds, digging a wild nest succeeds, and waiting alone doesn't win it. Three addresses still open the nests that they always have.
 - The search finds some wins of three or more moves.
 
 No test listens to the sound.

@@ -13,10 +13,14 @@ pub type Adviser { pub readonly dawn: Nest, wins: List<Day> }
   claim every win in @wins { win.is_won() and win.nests[0] == @dawn }
 
 pub fn Adviser.new(puzzle: Puzzle) -> Adviser {
-  Adviser {
-    dawn: puzzle.dawn,
-    wins: [puzzle.solved() else panic("the puzzle's solution doesn't win")],
+  claim result.dawn == puzzle.dawn and count_moves(result.wins[0].moves) == puzzle.par()
+
+  var wins: List<Day> = [puzzle.solved() else panic("the puzzle's solution doesn't win")]
+  if puzzle.long_way is some(moves) {
+    wins.push(Day(puzzle.dawn).won_by(moves) else panic("the puzzle's long way doesn't win"))
   }
+
+  Adviser { dawn: puzzle.dawn, wins }
 }
 
 // Whether the advice is the next step from `day` toward `win`, and counts the moves that remain.
@@ -92,6 +96,16 @@ pub fn hints_keep_their_word(take adviser: Adviser, take day: Day) -> ProofOnly<
   if day.now().is_over() { return proof_only(day.is_won()) }
   next = adviser.advise(day)
   proof_only(next.counts_at_most(more))
+}
+
+// With the rule above, this means that hints followed from dawn win within par.
+pub fn hints_from_dawn_make_par(puzzle: Puzzle) -> ProofOnly<Bool> {
+  require not puzzle.dawn.is_over()
+  claim result
+
+  var adviser = Adviser(puzzle)
+  first = adviser.advise(Day(puzzle.dawn))
+  proof_only(first.counts_at_most(puzzle.par()))
 }
 
 // Of the wins that go on from this day, the first with the fewest moves left.

@@ -48,12 +48,12 @@ test "when no win is found, the hint says how far to go back" with test_tabs {
 }
 
 test "once the brood is lined up, a hint asks for no more moves" with test_tabs {
-  // The third move of this nest's own solution isn't needed.
+  // The last of the three moves that this nest was dug around isn't needed.
   tab = open_tab("/?nest=wild-26")
   pass(tab, 1)
   move(tab, "Moss in the West porch", "Hall")
   move(tab, "Plug in the Hall–Cellar tunnel", "The Attic–West porch tunnel")
-  expect prompt(tab).starts_with("They're lined up.") and tab.is_visible("2 moves · par 3")
+  expect prompt(tab).starts_with("They're lined up.") and tab.is_visible("2 moves · par 1")
   tab.click("Hint")
   expect prompt(tab) == "There's nothing left to do but let the day run."
 }

@@ -6,10 +6,12 @@ import ../rules/larva { Growth, maturity }
 import ../rules/nest { Move, Nest }
 import ./mounds { Mound, chimney, citadel, hillock, ring }
 import ./puzzle { Puzzle }
-import ./solver { shortfall }
+import ./solver { short_win, shortfall }
 
 const sites: List<Mound> = [hillock, chimney, ring, citadel]
-const par = 3
+
+// A nest is dug around this many moves, though fewer may win it.
+const dug_moves = 3
 
 // None of the first 100,000 seeds needs more than 35 drafts. One that ran out would get the spare.
 const max_drafts = 200
@@ -17,7 +19,8 @@ const spare_seed = 0
 
 pub fn wild_nest(seed: Int, drafts: Size = max_drafts) -> Puzzle {
   claim terminates
-  claim result.solved() is not none and result.par() == 3
+  claim result.par() <= 3
+  claim if result.solved() returns win { win is not none }
 
   // Nobody can beat par.
   claim every win: Day {
@@ -25,8 +28,21 @@ pub fn wild_nest(seed: Int, drafts: Size = max_drafts) -> Puzzle {
   }
 
   title = "Wild Nest {seed}"
-  if first_fit(seed, drafts, title) is some(puzzle) { return puzzle }
-  first_fit(spare_seed, max_drafts, title) else panic("the spare seed digs no nest")
+  dug = first_fit(seed, drafts, title)
+    else first_fit(spare_seed, max_drafts, title)
+    else panic("the spare seed digs no nest")
+  shortest = short_win(Day(dug.dawn)) else return dug
+  Puzzle {
+    ..dug,
+    lesson: lesson(count_moves(shortest.moves)),
+    solution: shortest.moves,
+    long_way: dug.solution,
+  }
+}
+
+fn lesson(par: Size) -> Text {
+  "This nest was dug by chance. It can be won in {par.with_noun("move", "moves")}. "
+    + "Its address will bring a friend to the same one."
 }
 
 fn first_fit(seed: Int, drafts: Size, title: Str) -> Puzzle? {
@@ -35,7 +51,7 @@ fn first_fit(seed: Int, drafts: Size, title: Str) -> Puzzle? {
   var dice = random.new(seed)
   for _ in 0..drafts {
     puzzle = draft(edit dice, title)
-    if puzzle.solved() is not none and puzzle.par() == par and is_hard(puzzle.dawn) {
+    if puzzle.solved() is not none and puzzle.par() == dug_moves and is_hard(puzzle.dawn) {
       return puzzle
     }
   }
@@ -62,7 +78,7 @@ fn draft(edit dice: Rng, title: Str) -> Puzzle {
 
   Puzzle {
     title,
-    lesson: "This nest was dug by chance. It can be won in {par} moves, and perhaps in fewer. Its address will bring a friend to the same one.",
+    lesson: lesson(dug_moves),
     mound,
     dawn: mound.nest(larvae, plugs),
     solution: trial.moves,
@@ -71,7 +87,7 @@ fn draft(edit dice: Rng, title: Str) -> Puzzle {
 
 fn play_at_random(edit dice: Rng, dawn: Nest) -> Day {
   var day = Day(dawn)
-  busy_turns = pick(edit dice, par, 5)
+  busy_turns = pick(edit dice, dug_moves, 5)
   for turn in 0..7 + dice.below(5) {
     // The first of the allowed moves is to wait.
     moves = day.now().allowed_moves()

@@ -5,7 +5,7 @@ import ../rules/samples { can_win }
 test "every wild nest is won by its solution, and not by waiting" (seed: u32) {
   puzzle = wild_nest(seed)
   day = Day(puzzle.dawn).followed_by(puzzle.solution) else panic("a move was refused")
-  expect day.is_won() and puzzle.par() == 3
+  expect day.is_won() and puzzle.par() == count_moves(day.moves) and 1 <= puzzle.par() <= 3
   expect not Day(puzzle.dawn).left_alone().is_won()
 }
 
@@ -85,4 +85,12 @@ test "of the first hundred wild nests, 12 have par 1, 72 have par 2 and 16 have 
   set_time_limit(300s)
   pars = List.filled_by(100, index => wild_nest(index + 1).par())
   expect [1, 2, 3].map(moves => pars.count(it => it == moves)) == [12, 72, 16]
+}
+
+test "hints still know the three moves that a nest was dug around" with test_tabs {
+  // Waiting loses this nest's win in two, and the search alone would then take five.
+  tab = open_tab("/?nest=wild-449")
+  tab.click("Wait a turn")
+  follow_hints(tab)
+  expect stars_won(tab) == "2 of 3 stars" and tab.is_visible("3 moves · par 2")
 }

@@ -107,8 +107,20 @@ pub fn Day.left_alone(self) -> Day {
 // The finished day, if making these moves and then waiting wins it.
 pub fn Day.won_by(self, moves: [Move]) -> Day? {
   claim if result is some(win) { win.is_won() and win.begins_like(self, @turn()) }
+  claim if result is some(win) { win.moves_after(@turn()) == count_moves(moves) }
 
-  finished = (try @followed_by(moves)).left_alone()
+  // Moves that won once win again.
+  claim every whole: Day {
+    if whole.is_won() and whole.nests[0] == @nests[0] and whole.moves == @moves + moves {
+      result is not none
+    }
+  }
+
+  played = try @followed_by(moves)
+  proof wins_go_on_from_here(played)
+  finished = played.left_alone()
+  prove finished.moves[@turn()..] == moves + finished.moves[played.turn()..]
+  prove finished.moves_after(played.turn()) == 0
   if finished.is_won() { finished } else { none }
 }
 
@@ -207,4 +219,8 @@ pub fn Day.gain(self, larva: Size, turn: Size) -> Int {
 // Waiting is free, so only carrying and shifting count.
 pub fn count_moves(moves: [Move]) -> Size { moves.count(move => move != :wait) }
 
-pub fn Day.moves_after(self, turn: Size) -> Size { count_moves(@moves[turn..]) }
+pub fn Day.moves_after(self, turn: Size) -> Size {
+  require turn <= @turn()
+
+  count_moves(@moves[turn..])
+}
