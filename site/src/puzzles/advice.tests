@@ -94,3 +94,13 @@ test "a hint doesn't say to undo when two moves would win" with test_tabs {
   expect tab.has_text(css(".outcome"), "hatched together on turn 9!")
   expect stars_won(tab) == "2 of 3 stars" and tab.is_visible("3 moves · par 2")
 }
+
+test "a plan of four moves is only said to be known" with test_tabs {
+  tab = open_tab("/?nest=10")
+  tab.click("Hint")
+  expect prompt(tab)
+    == "Carry Pip to the West porch. The nurses know a way with 3 more moves after that."
+  expect tab.is_visible("0 moves · par 4")
+  for key in ["n", "h"] { tab.press(key) }
+  expect prompt(tab) == "Carry Bea to the Attic. You'll need 2 more moves after that."
+}
