@@ -31,7 +31,8 @@ The brief left these open:
 - Waiting is allowed, and doesn't count as a move. Undo and hints are free.
 - A win within par earns three stars, and one within two more moves earns two. Par is the fewest moves that win from dawn, which in a wild nest is 1, 2 or 3. Stars aren't saved, so an old win's go by that par too.
 - An address always opens the same nest, even an easy one, and a saved game opens at the same position.
-- Whenever at most two more moves would win, on any turns, a hint follows a win with the fewest. A win that needs three or more may be missed, or forgotten when the nest is reloaded or opened again. So a plan of four or more moves needn't be the shortest, and a hint to undo means only that there's no win in two.
+- Whenever at most two more moves would win, on any turns, a hint follows a win with the fewest. A win that needs three or more may be missed, or forgotten when the nest is reloaded or opened again. So a hint to undo means only that there's no win in two.
+- A hint says "You'll need" if its plan has three moves or fewer, counting the one that it sets up. A longer plan needn't be the shortest, so its hint says "The nurses know a way with N more moves after that."
 - Ground is measured against the brood's average, up to the first hatching. Growth past 24 doesn't count. Each larva's sentence tells of its greatest gain and its greatest loss, or the earlier of two that tie.
 - The browser keeps your best result and your latest game for each nest, so a nest opens as you left it. If two tabs play the same nest, the last to move is kept.
 
@@ -92,7 +93,7 @@ These hold for any nest and any moves, provided that the call returns. No claim 
 - Nothing is in hand while the day runs by itself.
 - Each numbered nest can be won at par, and trying every shorter game finds no win.
 - For a sample of seeds, digging a wild nest succeeds, and waiting alone doesn't win it. Three addresses still open the nests that they always have.
-- The search finds some wins of three or more moves.
+- The search finds some wins of three or more moves, and a hint has the right words for each length of plan.
 
 No test listens to the sound.
 

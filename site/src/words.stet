@@ -2,7 +2,7 @@
 import ./brood
 import ./puzzles/advice { Advice }
 import ./puzzles/mounds { Mound }
-import ./rules/day { Day }
+import ./rules/day { Day, count_moves }
 import ./rules/nest { Move, Nest, Refusal }
 import ./spots { Spot, move_between }
 
@@ -101,7 +101,12 @@ pub fn hint(mound: Mound, turn: Size, advice: Advice) -> Text {
   match advice {
     :play(:wait, 0) => "There's nothing left to do but let the day run."
     :play(move, 0) => "{move_name(mound, move)}, and then let the day run."
-    :play(move, more) => "{move_name(mound, move)}. You'll need {more.with_noun("more move", "more moves")} after that."
+    :play(move, more) => {
+      // Every win in two moves has been tried, so a plan of three can't be beaten.
+      is_shortest = count_moves([move]) + more <= 3
+      promise = if is_shortest { "You'll need" } else { "The nurses know a way with" }
+      "{move_name(mound, move)}. {promise} {more.with_noun("more move", "more moves")} after that."
+    }
     :go_back(earlier) => "The nurses can't see a way from here. "
       + "They know one if you undo {(turn - earlier).with_noun("turn", "turns")}."
   }
