@@ -11,10 +11,6 @@ It's written in Stet, whose pages are experimental and have been tried mostly in
     stet prove          # proves the claims
     stet release        # writes the site to site/dist
 
-## Open questions
-
-- **Should Restart ask first?** It discards that nest's game at once, as does going back to a turn from the diary, and there's no redo.
-
 ## The rules
 
 Each turn has four steps.
@@ -34,7 +30,9 @@ The brief left these open:
 - Whenever at most two more moves would win, on any turns, a hint follows a win with the fewest. A win that needs three or more may be missed, or forgotten when the nest is reloaded or opened again. So a hint to undo means only that there's no win in two.
 - A hint says "You'll need" if its plan has three moves or fewer, counting the one that it sets up. A longer plan needn't be the shortest, so its hint says "The nurses know a way with N more moves after that."
 - Ground is measured against the brood's average, up to the first hatching. Growth past 24 doesn't count. Each larva's sentence tells of its greatest gain and its greatest loss, or the earlier of two that tie.
-- The browser keeps your best result and your latest game for each nest, so a nest opens as you left it. If two tabs play the same nest, the last to move is kept.
+- The browser keeps your best result and your latest game for each nest, so a nest opens as you left it. Two tabs in one nest share one saved game, and the last to move is kept. Records that can't be read count as empty.
+- Restart and going back to a turn from the diary don't ask first, and there's no redo.
+- The guard against double presses is on, so a finger's tap is ignored if it comes at once where a drag of the mouse has just ended.
 
 ## What's proved
 
