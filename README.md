@@ -93,7 +93,7 @@ These hold for any nest and any moves, provided that the call returns. No claim 
 - For a sample of seeds, digging a wild nest succeeds, and waiting alone doesn't win it. Three addresses still open the nests that they always have.
 - The search finds some wins of three or more moves, and a hint has the right words for each length of plan.
 
-No test listens to the sound.
+No test listens to the sound, or times the page. Timed by hand in Chromium, the slowest nests that were found, such as wild-60671, take about 0.4 seconds to open or to give a hint.
 
 ## The code
 
