@@ -20,7 +20,18 @@ Each turn has four steps.
 3. **Heat seeps,** in whole degrees and only through open tunnels. One degree goes to a tunnel's cooler end for every full 4° between its ends. The doors and the spring are reached by tunnels like any others, so they can be plugged.
 4. **Each larva grows once,** by its chamber's new temperature: 0 under 15°, 1 from 15°, 2 from 20° and 3 from 25°. It hatches at 24, and then stays where it is.
 
-The day ends when all have hatched, or after turn 12. The forecast shows the rest of the day if you make the move that you're pointing at and then wait, and that's exactly what happens if you do.
+The day ends when all have hatched, or after turn 12.
+
+Each nest has a **plan**, with at most one move for each turn, played or still to come.
+
+- Making a move plays the coming turn, and replaces only that turn's move in the plan.
+- The forecast follows the plan, with any move that you're pointing at in place of the coming turn's. The play button, N and "Let the day run" do exactly what it shows.
+- Choosing a turn's number in the forecast, or in the diary, makes it the coming turn and keeps every move. That never ends the day, so a turn can be chosen only if both the forecast that's showing and the plan itself reach it.
+- Undo forgets just the move of the turn that it takes back. Restart clears the plan.
+- Earlier and Later swap a move's turn with the neighboring one, from the coming turn to turn 12, and Remove forgets the move. Editing never plays a turn. Editing or going to a turn empties your hand and pauses a running day.
+- A planned move that the rules would refuse on its turn is blocked. The turn passes as a wait, also for the score, the charts and the diary. The move stays in the plan, and works again if a change clears its way.
+- Hints ignore the plan. A hinted move or wait is forecast with only waits after it, and playing it, or letting the day run on it, drops the moves to come. A hint to undo replaces nothing.
+- Pointing at another spot, by the mouse, a first tap or Tab, keeps a hint for when you point away or at its own spot. So does dragging what it picked up. Escape dismisses it, as does any other choice in the game, even one that's refused.
 
 The brief left these open:
 
@@ -29,9 +40,9 @@ The brief left these open:
 - An address always opens the same nest, even an easy one, and a saved game opens at the same position.
 - Whenever at most two more moves would win, on any turns, a hint follows a win with the fewest. A win that needs three or more may be missed, or forgotten when the nest is reloaded or opened again. So a hint to undo means only that there's no win in two.
 - A hint says "You'll need" if its plan has three moves or fewer, counting the one that it sets up. A longer plan needn't be the shortest, so its hint says "The nurses know a way with N more moves after that."
-- Ground is measured against the brood's average, up to the first hatching. Growth past 24 doesn't count. Each larva's sentence tells of its greatest gain and its greatest loss, or the earlier of two that tie.
-- The browser keeps your best result and your latest game for each nest, so a nest opens as you left it. Two tabs in one nest share one saved game, and the last to move is kept. Records that can't be read count as empty.
-- Restart and going back to a turn from the diary don't ask first, and there's no redo.
+- Ground is measured against the brood's average, up to the first hatching. Growth past 24 doesn't count. Each larva's sentence tells of its greatest gain and its greatest loss, in the order that they happened. Of two that tie, it tells of the earlier.
+- The browser keeps your best result and your latest game for each nest, so a nest opens with the plan and the coming turn that you left. A game that was saved with no plan, or with one that doesn't fit it, opens with nothing to come. Two tabs in one nest share one saved game, and the last to change it is kept. Records that can't be read count as empty.
+- Undo, Remove and Restart don't ask first, and there's no redo.
 - The guard against double presses is on, so a finger's tap is ignored if it comes at once where a drag of the mouse has just ended.
 
 ## What's proved
