@@ -1,10 +1,11 @@
-// A day that's being played, with whatever the player has picked up. Only the methods here can
-// change it, so their claims hold for the mouse, a finger, the keys and the hints alike.
+// A day that's being played, with its plan and whatever the player has picked up. Only the methods
+// here can change it, so their claims hold for the mouse, a finger, the keys and the hints alike.
 import ./puzzles/advice { Advice, Adviser }
 import ./puzzles/catalog { PuzzleId }
 import ./puzzles/puzzle { Puzzle }
-import ./rules/day { Day, forecast_comes_true, goes_on_with }
+import ./rules/day { Day }
 import ./rules/nest { Move }
+import ./rules/plan { Plan, plan_comes_true, unless_blocked }
 import ./spots { Spot, allowed_move, can_lift, ends_of }
 
 // `held` is where the larva or the plug in hand came from, and `aim` is where it's being tried.
@@ -12,23 +13,29 @@ pub type Game {
   pub readonly id: PuzzleId,
   pub readonly puzzle: Puzzle,
   pub readonly day: Day,
+  pub readonly plan: Plan,
   pub readonly held: Spot? = none,
   pub readonly aim: Spot? = none,
   adviser: Adviser,
 }
   claim @day.nests[0] == @puzzle.dawn and @adviser.dawn == @puzzle.dawn
+  claim @plan.leads_to(@day)
   claim if @aim is some(spot) { allowed_move(@day.now(), @held, spot) is not none }
   claim every method { @id == old @id and identical(@puzzle, old @puzzle) }
 
-  // No turn is ever played but the one that was being forecast.
-  claim every method except [rewind] {
-    identical(@day, old @day) or went_as_forecast(old self, @day)
+  // No turn is ever played but the one that was being forecast, and nothing else changes the plan.
+  claim every method except [go_to, undo, restart] {
+    (identical(@day, old @day) and @plan == old @plan) or went_as_forecast(old self, self)
   }
 
-// Whether `day` is one turn on, by the planned move, with the nest just as the forecast had it.
-spec fn went_as_forecast(before: Game, day: Day) -> Bool {
-  day.moves == before.day.moves + [before.planned()]
-    and before.forecast().nests.get(day.turn()) == day.now()
+// Whether `after` is one turn on, by the planned move, with the nest just as the forecast had it,
+// and the rest of that forecast still to come.
+spec fn went_as_forecast(before: Game, after: Game) -> Bool {
+  after.day.moves == before.day.moves + [before.planned()]
+    and before.forecast().nests.get(after.day.turn()) == after.day.now()
+    and after.plan == before.prospect()
+    and after.prospect() == after.plan
+    and after.forecast() == before.forecast()
 }
 
 // Takes up a game after these moves, or at dawn if they can't all be played.
@@ -43,26 +50,42 @@ pub fn Game.new(id: PuzzleId, moves: [Move]) -> Game {
 
   puzzle = id.puzzle()
   day = Day(puzzle.dawn).followed_by(moves) else Day(puzzle.dawn)
-  Game { id, adviser: Adviser(puzzle), puzzle, day }
+  Game { id, adviser: Adviser(puzzle), puzzle, plan: Plan(day.moves), day }
 }
 
+// This is `:wait` while nothing is aimed at.
+fn Game.aimed_move(self) -> Move { allowed_move(@day.now(), @held, @aim) else :wait }
+
+// The plan that's forecast, which becomes the game's own if the coming turn is played.
+pub fn Game.prospect(self) -> Plan {
+  claim every turn, move in result.moves {
+    move
+      == (if turn == @day.turn() and @aim is not none { @aimed_move() } else { @plan.moves[turn] })
+  }
+
+  if @aim is none { @plan } else { @plan.with_move(@day.turn(), @aimed_move()) }
+}
+
+// The move that the coming turn would really make.
 pub fn Game.planned(self) -> Move {
   claim if @aim is some(to) {
     @held is some(from) and ends_of(@day.now(), result) == some((from, to))
   } else {
-    result == :wait
+    result == :wait or result == @plan.moves[@day.turn()]
   }
 
-  allowed_move(@day.now(), @held, @aim) else :wait
+  if @day.now().is_over() { return :wait }
+  unless_blocked(@prospect().moves[@day.turn()], @day.now())
 }
 
 pub fn Game.forecast(self) -> Day {
   claim terminates
   claim never panics
   claim result.now().is_over()
-  claim if @day.now().is_over() { result == @day } else { goes_on_with(@day, @planned(), result) }
+  claim result.begins_like(@day, @day.turn()) and @prospect().leads_to(result)
+  claim if @day.now().is_over() { result == @day }
 
-  if @day.now().is_over() { @day } else { @day.forecast(@planned()) }
+  @prospect().played(@puzzle.dawn)
 }
 
 pub fn Game.can_drop(self, spot: Spot) -> Bool { allowed_move(@day.now(), @held, spot) is not none }
@@ -75,7 +98,7 @@ pub fn Game.lift(edit self, spot: Spot) {
 }
 
 pub fn Game.put_down(edit self) {
-  claim @held is none and @planned() == :wait
+  claim @held is none and @prospect() == @plan
 
   @aim = none
   @held = none
@@ -95,14 +118,13 @@ pub fn Game.aim_away(edit self, spot: Spot) {
 // Returns false if the day is over.
 pub fn Game.play_turn(edit self) -> Bool {
   claim result == not old @day.now().is_over()
-  claim if result { went_as_forecast(old self, @day) } else { identical(@day, old @day) }
-  claim @planned() == :wait
+  claim if result { went_as_forecast(old self, self) } else { identical(@day, old @day) }
+  claim @held is none
 
-  spec before = @day
-  move = @planned()
+  (plan, move) = (@prospect(), @planned())
   @put_down()
   if not @day.play(move) { return false }
-  proof forecast_comes_true(before, move, @day)
+  @plan = plan
   true
 }
 
@@ -112,7 +134,7 @@ pub type Response = moved | changed_hand | refused
 // it clicks, while a finger aims with one tap and moves with a second.
 pub fn Game.choose(edit self, spot: Spot) -> Response {
   claim (result == :moved) == (old @aim == spot)
-  claim if result == :moved { went_as_forecast(old self, @day) } else { identical(@day, old @day) }
+  claim if result == :moved { went_as_forecast(old self, self) } else { identical(@day, old @day) }
 
   if @aim == spot and @play_turn() { return :moved }
   if @held == spot {
@@ -141,19 +163,53 @@ spec fn after_choosing(game: Game, spot: Spot) -> Game {
   next
 }
 
-pub fn Game.rewind(edit self, turn: Size) {
-  require turn <= @day.turn()
-  claim @day.moves == (old @day.moves)[..turn] and @held is none
+// The last turn that can be gone to. That follows the plan itself, whose day may end sooner than
+// the one that's forecast.
+pub fn Game.furthest_turn(self) -> Size {
+  claim result <= @forecast().turn()
+  claim if @prospect() == @plan { result == @forecast().turn() }
+
+  min(@forecast().turn(), @plan.played(@puzzle.dawn).turn())
+}
+
+// Makes this the coming turn.
+pub fn Game.go_to(edit self, turn: Size) {
+  require 1 <= turn <= @furthest_turn()
+  claim @day.turn() == turn - 1 and @held is none
+  claim @plan == old @plan and @forecast() == (old @plan).played(@puzzle.dawn)
+
+  // Nothing can be won this way.
+  claim not @day.now().is_over() and not @day.is_won()
 
   @put_down()
-  @day.rewind(turn)
+  @day = @plan.played(@puzzle.dawn, turns: turn - 1)
+}
+
+pub fn Game.undo(edit self) {
+  require @day.turn() > 0
+  claim @day.moves == (old @day.moves)[..old @day.turn() - 1] and @held is none
+  claim every turn, move in @plan.moves {
+    move == (if turn == @day.turn() { :wait } else { (old @plan).moves[turn] })
+  }
+
+  @put_down()
+  @day.rewind(@day.turn() - 1)
+  @plan = @plan.with_move(@day.turn(), :wait)
+}
+
+pub fn Game.restart(edit self) {
+  claim @day.turn() == 0 and @held is none and @plan.moves.all(move => move == :wait)
+
+  @put_down()
+  @day.rewind(0)
+  @plan = Plan([])
 }
 
 // Sets up the next move toward a win, and leaves it for the player to make.
 pub fn Game.hint(edit self) -> Advice {
   require not @day.now().is_over()
   claim identical(@day, old @day) and @adviser.knows_a_win_by(result, @day)
-  claim @planned() == (if result is :play(move, _) { move } else { :wait })
+  claim @aimed_move() == (if result is :play(move, _) { move } else { :wait })
 
   @put_down()
   advice = @adviser.advise(@day)

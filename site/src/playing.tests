@@ -1,5 +1,5 @@
 // Steps and questions that the page tests share.
-import test_tabs { BrowserTab, css, wait }
+import test_tabs { BrowserTab, css, open_tab, wait }
 import ./puzzles/catalog { PuzzleId }
 import ./rules/nest { Move, Nest }
 import ./spots { Spot, ends_of }
@@ -66,4 +66,30 @@ pub fn target(nest: Nest, spot: Spot, state: Str = "") -> Text {
 pub fn targets(nest: Nest, wanted: Move) -> (Text, Text) {
   (from, to) = ends_of(nest, wanted) else panic("waiting has no targets")
   (target(nest, from), target(nest, to))
+}
+
+pub fn go_to(tab: BrowserTab, coming: Int) { tab.click("Go to turn {coming}") }
+
+pub fn premise(tab: BrowserTab) -> Text { tab.texts(css(".forecast h3")).join("") }
+
+pub fn verdict(tab: BrowserTab) -> Text { tab.texts(css(".verdict")).join("") }
+
+pub fn score(tab: BrowserTab) -> Text { tab.texts(css(".score")).join("") }
+
+pub fn play_button(tab: BrowserTab) -> Text { tab.texts(css(".controls button"))[0] }
+
+// Nest 10 at dawn, with the four moves that win it to come.
+pub fn plan_for_the_queen() -> BrowserTab {
+  tab = open_tab("/?nest=10")
+  move(tab, "Pip in the Attic", "West porch")
+  move(tab, "Bea in the Hall", "Attic")
+  move(tab, "Moss in the East porch", "Hall")
+  move(tab, "Plug in the West porch–Granary tunnel", "The spring tunnel")
+  go_to(tab, 1)
+  tab
+}
+
+// The move that wins wild-9, if it's made on turn 4.
+pub fn plug_the_spring(tab: BrowserTab) {
+  move(tab, "Plug in the Attic–West porch tunnel", "The spring tunnel")
 }

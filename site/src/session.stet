@@ -17,15 +17,19 @@ pub live id = @game.id
 pub live puzzle = @game.puzzle
 pub live day = @game.day
 pub live now = @day.now()
+pub live plan = @game.plan
+pub live has_moves_to_come = @plan.has_moves_after(@day.turn())
 pub live held = @game.held
 pub live aim = @game.aim
 pub live planned = @game.planned()
+pub live prospect = @game.prospect()
 pub live forecast = @game.forecast()
+pub live furthest_turn = @game.furthest_turn()
 
 // The nest after the coming turn. Once the day is over, it's the same as `now`.
 pub live next = @forecast.nests.get(@day.turn() + 1) else @now
 
-// A day that's running by itself only ever waits.
+// A day that's running by itself only ever follows the plan.
 tested claim if run_day.running { @held is none }
 
 // The address says which nest is open, so that links and Back both work.
@@ -94,18 +98,29 @@ fn finish_turn() {
   sound.mark_turn(@day)
 }
 
-pub fn rewind(turn: Size) {
-  step_in()
-  nurse.dismiss()
-  @game.rewind(turn)
-  progress.keep_place(@id, @day.moves)
+pub fn go_to(turn: Size) {
+  @game.go_to(turn)
+  finish_jump()
 }
 
 pub fn undo() {
-  if @day.turn() > 0 { rewind(@day.turn() - 1) }
+  if @day.turn() == 0 { return }
+  @game.undo()
+  finish_jump()
 }
 
-// Waits out the rest of the day. Picking something up stops it, as do the other controls.
+pub fn restart() {
+  @game.restart()
+  finish_jump()
+}
+
+fn finish_jump() {
+  step_in()
+  nurse.dismiss()
+  progress.keep_place(@id, @day.moves)
+}
+
+// Plays out the rest of the day. Picking something up stops it, as do the other controls.
 pub action run_day() {
   skip if running
 

@@ -5,7 +5,7 @@ import test_tabs { BrowserTab, css, open_tab, wait }
 import ./brood
 import ./playing {
   all_spots, forecast_heat, lanes, present_heat, prompt, run_out_the_day, sample_nests, target,
-  targets, turn,
+  targets, turn, verdict,
 }
 import ./puzzles/catalog { PuzzleId }
 import ./rules/day { Day }
@@ -43,8 +43,6 @@ fn confirm(tab: BrowserTab, way: Way, to: Str) {
     :shortcut => tab.press("n")
   }
 }
-
-fn verdict(tab: BrowserTab) -> Text { tab.texts(css(".verdict")).join("") }
 
 fn expect_to_show(tab: BrowserTab, nest: Nest) {
   expect turn(tab) == nest.turn and present_heat(tab) == nest.heat.map(it => Int(it))

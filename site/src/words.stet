@@ -4,6 +4,7 @@ import ./puzzles/advice { Advice }
 import ./puzzles/mounds { Mound }
 import ./rules/day { Day, count_moves }
 import ./rules/nest { Move, Nest, Refusal }
+import ./rules/plan { Plan }
 import ./spots { Spot, move_between }
 
 pub fn tunnel_name(mound: Mound, index: Size) -> Text {
@@ -79,13 +80,15 @@ table explain(refusal: Refusal) -> Str {
   :plugged  => "That tunnel is plugged already."
 }
 
-// What a forecast takes for granted.
-pub fn premise(mound: Mound, move: Move) -> Text {
-  match move {
-    :wait => "If you leave the nest alone"
-    :carry(larva, to) =>
-      "If you carry {brood.name(larva)} to the {mound.chambers[to].name}, then wait"
-    :shift(_, to) => "If you plug the {tunnel_name(mound, to)}, then wait"
+// What a forecast of this plan takes for granted, after this many turns.
+pub fn premise(mound: Mound, plan: Plan, turn: Size, is_pointing: Bool) -> Text {
+  rest = if plan.has_moves_after(turn + 1) { "follow the plan" } else { "wait" }
+  match plan.moves[turn] {
+    :carry(larva, to) if is_pointing =>
+      "If you carry {brood.name(larva)} to the {mound.chambers[to].name}, then {rest}"
+    :shift(_, to) if is_pointing => "If you plug the {tunnel_name(mound, to)}, then {rest}"
+    _ if plan.has_moves_after(turn) => "If you follow the plan"
+    else => "If you leave the nest alone"
   }
 }
 

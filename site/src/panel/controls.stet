@@ -4,7 +4,7 @@ import ../session
 import ../words
 
 pub view Controls() {
-  is_settled = session.planned == :wait and (session.forecast.is_won() or session.now.any_hatched())
+  is_settled = session.aim is none and (session.forecast.is_won() or session.now.any_hatched())
 
   <div class="controls">
     <p role="status" class.remark={session.remark is not none}>
@@ -14,7 +14,7 @@ pub view Controls() {
       <button class.primary={not is_settled} on.click={session.play_turn()}>
         <Icon name={icons.sun}/>{words.move_name(session.puzzle.mound, session.planned)}
       </button>
-      if session.planned == :wait {
+      if session.aim is none {
         <button
           class.primary={is_settled}
           on.click={if session.run_day.running { session.put_down() } else { session.run_day() }}
@@ -31,7 +31,7 @@ pub view Controls() {
       <button disabled={session.day.turn() == 0} on.click={session.undo()}>
         <Icon name={icons.undo_2}/>"Undo"
       </button>
-      <button disabled={session.day.turn() == 0} on.click={session.rewind(0)}>
+      <button disabled={session.day.turn() == 0 and not session.has_moves_to_come} on.click={session.restart()}>
         <Icon name={icons.sunrise}/>"Restart"
       </button>
       <button on.click={session.hint()}><Icon name={icons.lightbulb}/>"Hint"</button>

@@ -15,7 +15,10 @@ ul { display: grid; gap: 4px; margin: 0; padding: 0; list-style: none; }
 li { margin: 0; }
 .lane { display: grid; grid-template-columns: 5rem repeat(12, minmax(0, 1fr)); gap: 2px; align-items: center; text-align: center; }
 .ruler { margin-bottom: 2px; color: var(--muted-foreground); font-size: 0.72rem; }
-.coming { border-radius: 1rem; background: var(--primary); color: var(--primary-foreground); font-weight: 700; }
+.ruler button { height: 1.5rem; min-height: 0; border-radius: 0.5rem; background: var(--secondary); color: var(--foreground); text-align: center; }
+.ruler button:enabled:hover { box-shadow: inset 0 0 0 1px var(--primary); }
+.ruler button:disabled { background: none; opacity: 0.5; }
+.ruler button.coming { background: var(--primary); color: var(--primary-foreground); font-weight: 700; }
 .who { display: flex; justify-content: space-between; align-items: baseline; padding-right: 0.35rem; }
 .who b { color: var(--larva); }
 .who small { font-size: 0.72rem; }

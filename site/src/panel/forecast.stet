@@ -11,18 +11,40 @@ pub view Forecast() {
   day = session.forecast
 
   <section class="forecast" class.together={day.is_won()} aria-label="Forecast">
-    <h3>{words.premise(session.puzzle.mound, session.planned)}</h3>
+    <h3>
+      {words.premise(
+        session.puzzle.mound,
+        session.prospect,
+        session.day.turn(),
+        session.aim is not none,
+      )}
+    </h3>
     <p class="verdict" aria-live="polite">{words.verdict(day)}</p>
-    <div class="lane ruler" aria-hidden="true">
-      <span class="who">"Turn"</span>
+    <div class="lane ruler" role="group" aria-label="Go to a turn">
+      <span class="who">"Go to turn"</span>
       for turn in 1..=last_turn {
-        <span class.coming={turn == session.day.turn() + 1}>{turn}</span>
+        <TurnButton turn={turn}/>
       }
     </div>
     <ul>
       for larva in 0..session.now.brood.size { <Lane day={day} larva={larva}/> }
     </ul>
   </section>
+}
+
+view TurnButton(turn: Size) {
+  is_coming = turn == session.day.turn() + 1
+
+  <button
+    class="plain"
+    class.coming={is_coming}
+    aria-label="Go to turn {turn}"
+    aria-current={if is_coming { "step" }}
+    disabled={turn > session.furthest_turn}
+    on.click={session.go_to(turn)}
+  >
+    {turn}
+  </button>
 }
 
 view Lane(day: Day, larva: Size) {

@@ -51,7 +51,7 @@ view Replay(turn: Size) {
     class="ghost small"
     aria-label={label}
     data-tip={label}
-    on.click={session.rewind(turn - 1)}
+    on.click={session.go_to(turn)}
   >
     <Icon name={icons.undo_2}/>{turn}
   </button>

@@ -61,7 +61,7 @@ view Outcome(day: Day) {
 view NextSteps(is_won: Bool) {
   <div class="next-steps">
     <button on.click={session.undo()}><Icon name={icons.undo_2}/>"Undo"</button>
-    <button class.primary={not is_won} on.click={session.rewind(0)}>
+    <button class.primary={not is_won} on.click={session.restart()}>
       <Icon name={icons.sunrise}/>"Restart"
     </button>
     if is_won {

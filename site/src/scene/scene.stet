@@ -5,6 +5,7 @@ import ../puzzles/mounds { Mound }
 import ../rules/nest { Move, Nest }
 import ../rules/sun { Door, spring_heat }
 import ../session
+import ../spots { ends_of }
 import ./chambers { Cave, Thermometer }
 import ./creatures { Ant, Creature, Sparks }
 import ./earth { Earth, Water }
@@ -80,9 +81,9 @@ view Outdoors(now: Nest, next: Nest) {
   <text class="spring" x="450" y={layout.water_level + 21.0}>"Cold spring, {spring_heat}°"</text>
 }
 
-// A faint copy of what's in hand, in the spot where it's being tried.
+// A faint copy of what the coming turn would move, in the spot where it would go.
 view Ghost() {
-  spot = session.aim else return
+  (_, spot) = ends_of(session.now, session.planned) else return
 
   <At class="preview" point={center_of(session.puzzle.mound, spot)}>
     <Load move={session.planned}/>
