@@ -19,7 +19,7 @@ pub type Game {
   adviser: Adviser,
 }
   claim @day.nests[0] == @puzzle.dawn and @adviser.dawn == @puzzle.dawn
-  claim @plan.leads_to(@day)
+  claim @plan.leads_to(@day) and @plan.moves.all(move => @puzzle.dawn.knows(move))
   claim if @aim is some(spot) { allowed_move(@day.now(), @held, spot) is not none }
   claim every method { @id == old @id and identical(@puzzle, old @puzzle) }
 
@@ -38,19 +38,31 @@ spec fn went_as_forecast(before: Game, after: Game) -> Bool {
     and after.forecast() == before.forecast()
 }
 
-// Takes up a game after these moves, or at dawn if they can't all be played.
-pub fn Game.new(id: PuzzleId, moves: [Move]) -> Game {
+// Takes up a game after these moves, or at dawn if they can't all be played. Nothing is to come
+// unless `planned` fits them.
+pub fn Game.new(id: PuzzleId, moves: [Move], planned: [Move]) -> Game {
   claim result.id == id and result.puzzle.dawn == id.puzzle().dawn
   claim result.day.moves == moves or result.day.turn() == 0
 
-  // A game that was really played in this nest is never dropped.
+  // A game that was really played in this nest is never dropped, and nor is its plan.
   claim every played: Day {
     if played.nests[0] == id.puzzle().dawn and played.moves == moves { result.day.moves == moves }
   }
 
+  claim every left: Game {
+    if left.puzzle.dawn == id.puzzle().dawn and left.day.moves == moves and left.plan.moves == planned {
+      result.plan == left.plan
+    }
+  }
+
+  claim if planned.is_empty() { not result.plan.has_moves_after(result.day.turn()) }
+
   puzzle = id.puzzle()
   day = Day(puzzle.dawn).followed_by(moves) else Day(puzzle.dawn)
-  Game { id, adviser: Adviser(puzzle), puzzle, plan: Plan(day.moves), day }
+  saved = Plan(planned)
+  fits = saved.moves.all(move => puzzle.dawn.knows(move))
+    and saved.played(puzzle.dawn, turns: moves.size).moves == moves
+  Game { id, adviser: Adviser(puzzle), puzzle, plan: if fits { saved } else { Plan(day.moves) }, day }
 }
 
 // This is `:wait` while nothing is aimed at.

@@ -4,16 +4,19 @@ import ./bookmark { Bookmark }
 import ./game { Game }
 import ./puzzles/catalog { PuzzleId }
 import ./records { Records }
-import ./rules/nest { Move }
 
 live bookmark = storage.slot("bookmark", Bookmark())
 live records = storage.slot("records", Records())
 
 pub fn last_played() -> PuzzleId? { @bookmark.value.last_played() }
 
-pub fn moves_so_far(id: PuzzleId) -> List<Move> { @bookmark.value.moves_in(id) }
+pub fn saved_game(id: PuzzleId) -> Game {
+  Game(id, @bookmark.value.moves_in(id), @bookmark.value.plan_in(id))
+}
 
-pub fn keep_place(id: PuzzleId, moves: [Move]) { @bookmark.change(it => it.keep(id, moves)) }
+pub fn keep_place(game: Game) {
+  @bookmark.change(it => it.keep(game.id, game.day.moves, game.plan.moves))
+}
 
 pub fn best(id: PuzzleId) -> Size? { @records.value.best(id) }
 

@@ -1,6 +1,8 @@
 import random
 import test_tabs { BrowserTab, css, open_tab }
-import ./playing { move, pass, residents, turn }
+import ./playing {
+  go_to, move, pass, plan_for_the_queen, play_button, premise, residents, turn, verdict,
+}
 
 with test_tabs
 
@@ -160,4 +162,47 @@ test "a win that's showing is on record, whatever became of the first save" {
   // An open page passes over text that it can't read, and goes on showing the records that it had.
   if not is_heard or found == "nonsense" { tab.reload() }
   expect tab.stored(:local, "records") == mended
+}
+
+test "a nest reopens with its plan and its coming turn" {
+  tab = plan_for_the_queen()
+  go_to(tab, each(1, 3, 8))
+  shown = tab.screen()
+  tab.reload()
+  expect tab.screen() == shown
+  tab.click("Nest 9")
+  expect premise(tab) == "If you leave the nest alone"
+  pass(tab, 1)
+  tab.click("Nest 10")
+  expect tab.screen() == shown and verdict(tab) == "All hatch together on turn 8!"
+  expect stars(tab, 10) == "0 of 3 stars"
+}
+
+test "a game that was saved before there were plans opens with nothing to come" {
+  tab = open_tab("/")
+  tab.store(
+    :local,
+    "bookmark",
+    `{"nest":"1","moves":[{"carry":[0,0]},"wait"],"set_aside":{"2":[{"carry":[1,2]},"wait"]}}`,
+  )
+  for (nest, first) in [(1, "Carry Pip to the Attic"), (2, "Carry Moss to the West porch")] {
+    tab.visit("/?nest={nest}")
+    expect turn(tab) == 2 and premise(tab) == "If you leave the nest alone"
+    go_to(tab, 1)
+    expect play_button(tab) == first
+  }
+}
+
+test "a saved plan that doesn't fit its nest or its game is dropped, and the game is kept" {
+  tab = open_tab("/")
+  plan = each(
+    `["wait",{"carry":[3,0]}]`,
+    `["wait",{"carry":[0,6]}]`,
+    `["wait",{"shift":[0,10]}]`,
+    `[{"carry":[0,0]},{"carry":[0,1]}]`,
+  )
+  tab.store(:local, "bookmark", `{"nest":"1","moves":["wait"],"plans":{"1":` + plan + "}}")
+  tab.reload()
+  expect turn(tab) == 1 and premise(tab) == "If you leave the nest alone"
+  expect tab.is_visible("Pip in the West porch")
 }

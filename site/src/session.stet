@@ -8,7 +8,7 @@ import ./sound
 import ./spots { Spot }
 import ./words
 
-var game = Game(catalog.first, [])
+var game = Game(catalog.first, [], [])
 
 // An answer to the last thing that the player did, which is shown in place of the usual prompt.
 pub var remark: Text? = none
@@ -54,7 +54,7 @@ task defend_win {
 fn open(wanted: PuzzleId) {
   step_in()
   nurse.dismiss()
-  @game = Game(wanted, progress.moves_so_far(wanted))
+  @game = progress.saved_game(wanted)
 }
 
 // The player has done something, so the day stops running and the last remark is out of date.
@@ -93,7 +93,7 @@ pub fn play_turn() {
 fn finish_turn() {
   last = @day.turn() - 1
   nurse.send(@puzzle.mound, @day.nests[last], @day.moves[last])
-  progress.keep_place(@id, @day.moves)
+  progress.keep_place(@game)
   if @day.is_won() { progress.record_win(@game) }
   sound.mark_turn(@day)
 }
@@ -117,7 +117,7 @@ pub fn restart() {
 fn finish_jump() {
   step_in()
   nurse.dismiss()
-  progress.keep_place(@id, @day.moves)
+  progress.keep_place(@game)
 }
 
 // Plays out the rest of the day. Picking something up stops it, as do the other controls.

@@ -63,6 +63,15 @@ pub fn Nest.is_over(self) -> Bool {
   @turn == last_turn or @all_hatched()
 }
 
+// Whether the nest has the larva, the chamber or the tunnels that this move names.
+pub fn Nest.knows(self, move: Move) -> Bool {
+  match move {
+    :wait => true
+    :carry(larva, to) => larva < @brood.size and to < @heat.size
+    :shift(from, to) => from < @tunnels.size and to < @tunnels.size
+  }
+}
+
 spec fn Nest.allows(self, move: Move) -> Bool {
   if @is_over() { return false }
   match move {
