@@ -5,6 +5,7 @@ import ./commands
 import ./panel/controls { Controls }
 import ./panel/forecast { Forecast, Legend }
 import ./panel/help { Help }
+import ./panel/moves { MovesToCome }
 import ./panel/nests { Heading, NestLinks }
 import ./progress
 import ./results/results { Results }
@@ -34,6 +35,7 @@ view Page() {
       } else {
         <Forecast/>
         <Legend/>
+        <MovesToCome/>
         <Controls/>
       }
     </div>

@@ -4,8 +4,9 @@ import ./puzzles/advice { Advice, Adviser }
 import ./puzzles/catalog { PuzzleId }
 import ./puzzles/puzzle { Puzzle }
 import ./rules/day { Day }
-import ./rules/nest { Move }
-import ./rules/plan { Plan, plan_comes_true, unless_blocked }
+import ./rules/nest { Move, Refusal }
+import ./rules/plan { Edit, Plan, plan_comes_true, unless_blocked }
+import ./rules/sun { last_turn }
 import ./spots { Spot, allowed_move, can_lift, ends_of }
 
 // `held` is where the larva or the plug in hand came from, and `aim` is where it's being tried.
@@ -24,7 +25,7 @@ pub type Game {
   claim every method { @id == old @id and identical(@puzzle, old @puzzle) }
 
   // No turn is ever played but the one that was being forecast, and nothing else changes the plan.
-  claim every method except [go_to, undo, restart] {
+  claim every method except [go_to, undo, restart, edit_plan] {
     (identical(@day, old @day) and @plan == old @plan) or went_as_forecast(old self, self)
   }
 
@@ -98,6 +99,18 @@ pub fn Game.forecast(self) -> Day {
   claim if @day.now().is_over() { result == @day }
 
   @prospect().played(@puzzle.dawn)
+}
+
+// Why a move of the plan is blocked in the forecast. One that the forecast leaves out is judged by
+// the plan's own day.
+pub fn Game.blocked(self, turn: Size) -> Refusal? {
+  require turn < last_turn
+  claim if @prospect().moves[turn] == @plan.moves[turn] {
+    (result is none) == (@plan.moves[turn] == (@forecast().moves.get(turn) else :wait))
+  }
+
+  plan = if @prospect().moves[turn] == @plan.moves[turn] { @prospect() } else { @plan }
+  plan.blocked_in(plan.played(@puzzle.dawn), turn)
 }
 
 pub fn Game.can_drop(self, spot: Spot) -> Bool { allowed_move(@day.now(), @held, spot) is not none }
@@ -215,6 +228,39 @@ pub fn Game.restart(edit self) {
   @put_down()
   @day.rewind(0)
   @plan = Plan([])
+}
+
+// `turn` counts the turns before the move, as a Plan does.
+pub fn Game.can_edit(self, turn: Size, change: Edit) -> Bool {
+  claim result == match change {
+    :earlier => @day.turn() < turn < 12
+    :later => @day.turn() <= turn < 11
+    :remove => @day.turn() <= turn < 12
+  }
+
+  other = change.destination(turn) else turn
+  @day.turn() <= min(turn, other) and max(turn, other) < last_turn
+}
+
+pub fn Game.edit_plan(edit self, turn: Size, change: Edit) {
+  require @can_edit(turn, change)
+  claim identical(@day, old @day) and @held is none
+  claim @plan.moves[..@day.turn()] == (old @plan.moves)[..@day.turn()]
+
+  spec was = old @plan.moves
+  claim every at, move in @plan.moves {
+    move == match change {
+      :earlier if at == turn => was[turn - 1]
+      :earlier if at == turn - 1 => was[turn]
+      :later if at == turn => was[turn + 1]
+      :later if at == turn + 1 => was[turn]
+      :remove if at == turn => :wait
+      else => was[at]
+    }
+  }
+
+  @put_down()
+  @plan = @plan.edited(turn, change)
 }
 
 // Sets up the next move toward a win, and leaves it for the player to make.

@@ -1,7 +1,7 @@
 import test_tabs { css, open_tab, wait }
 import ./playing {
-  go_to, move, pass, plan_for_the_queen, play_button, plug_the_spring, premise, run_out_the_day,
-  score, stars_won, turn, verdict,
+  blocked, go_to, move, pass, plan_for_the_queen, play_button, plug_the_spring, premise,
+  run_out_the_day, score, stars_won, to_come, turn, verdict,
 }
 
 with test_tabs
@@ -68,6 +68,7 @@ test "a move that's planned for after the day's end isn't counted" {
   move(tab, css(".target[aria-label^=Una]"), "Hall")
   go_to(tab, 4)
   plug_the_spring(tab)
+  expect blocked(tab) == ["Turn 9", "The day is over."]
   run_out_the_day(tab)
   expect turn(tab) == 7 and score(tab) == "1 move · par 1" and stars_won(tab) == "3 of 3 stars"
   expect tab.stored(:local, "records") == `{"fewest_moves":{"wild-9":1}}`
@@ -81,11 +82,13 @@ test "the diary keeps every move, Undo forgets one, and Restart forgets them all
   expect stars_won(tab) == "3 of 3 stars"
   tab.click("Turn by turn")
   tab.click("Play turn 6 again")
-  expect play_button(tab) == "Plug the east door"
+  expect play_button(tab) == "Plug the east door" and to_come(tab).size == 2
   expect verdict(tab) == "All hatch together on turn 7!"
 
   tab.click("Plug the east door")
   tab.click("Undo")
+  expect to_come(tab) == ["Turn 7 Shift the plug from the east door to the west door"]
+  expect blocked(tab) == ["Turn 7", "There's no plug in that tunnel to pick up."]
   expect premise(tab) == "If you follow the plan" and play_button(tab) == "Wait a turn"
   expect verdict(tab) == "Hatching runs from turn 7 to turn 8."
 

@@ -93,3 +93,13 @@ pub fn plan_for_the_queen() -> BrowserTab {
 pub fn plug_the_spring(tab: BrowserTab) {
   move(tab, "Plug in the Attic–West porch tunnel", "The spring tunnel")
 }
+
+pub fn to_come(tab: BrowserTab) -> List<Text> { tab.texts(css(".to-come .wording")) }
+
+pub fn blocked(tab: BrowserTab) -> List<Text> {
+  tab.texts(css(".to-come li:has(.blocked) b, .blocked span"))
+}
+
+pub fn edit_button(planned_turn: Int, label: Str) -> Text {
+  css("#planned-{planned_turn - 1} button", text: label)
+}

@@ -3,6 +3,8 @@ import router
 import ./game { Game }
 import ./progress
 import ./puzzles/catalog { PuzzleId }
+import ./rules/nest { Refusal }
+import ./rules/plan { Edit }
 import ./scene/nurse
 import ./sound
 import ./spots { Spot }
@@ -117,6 +119,16 @@ pub fn restart() {
 fn finish_jump() {
   step_in()
   nurse.dismiss()
+  progress.keep_place(@game)
+}
+
+pub fn blocked(turn: Size) -> Refusal? { @game.blocked(turn) }
+
+pub fn can_edit(turn: Size, change: Edit) -> Bool { @game.can_edit(turn, change) }
+
+pub fn edit_plan(turn: Size, change: Edit) {
+  step_in()
+  @game.edit_plan(turn, change)
   progress.keep_place(@game)
 }
 

@@ -24,6 +24,12 @@ pub fn move_name(mound: Mound, move: Move) -> Text {
   }
 }
 
+// A planned shift names both of its tunnels, since no plug is in hand to show the first.
+pub fn full_move_name(mound: Mound, move: Move) -> Text {
+  :shift(from, to) = move else return move_name(mound, move)
+  "Shift the plug from the {tunnel_name(mound, from)} to the {tunnel_name(mound, to)}"
+}
+
 pub fn spot_name(mound: Mound, nest: Nest, spot: Spot) -> Text {
   match spot {
     :chamber(index) => {
@@ -70,7 +76,7 @@ pub fn objection(nest: Nest, held: Spot?, spot: Spot) -> Text {
   explain(nest.refusal(move) else :unknown)
 }
 
-table explain(refusal: Refusal) -> Str {
+pub table explain(refusal: Refusal) -> Str {
   :day_over => "The day is over."
   :unknown  => "That can't be done."
   :hatched  => "That one has hatched, and won't be carried."

@@ -25,6 +25,26 @@ pub fn Plan.has_moves_after(self, turns: Size) -> Bool {
   @moves.find_last_where(move => move != :wait) is some(last) and last >= turns
 }
 
+pub table Edit | label: Str {
+  earlier | "Earlier"
+  later | "Later"
+  remove | "Remove"
+}
+
+// Where this edit puts the move that's at `turn`, unless it removes it.
+pub fn Edit.destination(self, turn: Size) -> Int? {
+  match self {
+    :earlier => turn - 1
+    :later => turn + 1
+    :remove => none
+  }
+}
+
+pub fn Plan.edited(take self, turn: Size, change: Edit) -> Plan {
+  if change.destination(turn) is some(other) { @moves.swap(turn, other) } else { @moves[turn] = :wait }
+  self
+}
+
 // A blocked move passes as a wait.
 pub fn unless_blocked(move: Move, nest: Nest) -> Move {
   if nest.refusal(move) is none { move } else { :wait }
