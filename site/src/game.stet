@@ -3,13 +3,14 @@
 import ./puzzles/advice { Advice, Adviser }
 import ./puzzles/catalog { PuzzleId }
 import ./puzzles/puzzle { Puzzle }
-import ./rules/day { Day }
-import ./rules/nest { Move, Refusal }
+import ./rules/day { Day, goes_on_with }
+import ./rules/nest { Move, Nest, Refusal }
 import ./rules/plan { Edit, Plan, plan_comes_true, unless_blocked }
 import ./rules/sun { last_turn }
 import ./spots { Spot, allowed_move, can_lift, ends_of }
 
 // `held` is where the larva or the plug in hand came from, and `aim` is where it's being tried.
+// `hinted` is the move or the wait of a hint that hasn't been played or dismissed.
 pub type Game {
   pub readonly id: PuzzleId,
   pub readonly puzzle: Puzzle,
@@ -17,11 +18,15 @@ pub type Game {
   pub readonly plan: Plan,
   pub readonly held: Spot? = none,
   pub readonly aim: Spot? = none,
+  pub readonly hinted: Move? = none,
   adviser: Adviser,
 }
   claim @day.nests[0] == @puzzle.dawn and @adviser.dawn == @puzzle.dawn
   claim @plan.leads_to(@day) and @plan.moves.all(move => @puzzle.dawn.knows(move))
   claim if @aim is some(spot) { allowed_move(@day.now(), @held, spot) is not none }
+  claim if @hinted is some(move) {
+    @day.now().refusal(move) is none and @held == ends_of(@day.now(), move).map(ends => ends.0)
+  }
   claim every method { @id == old @id and identical(@puzzle, old @puzzle) }
 
   // No turn is ever played but the one that was being forecast, and nothing else changes the plan.
@@ -69,14 +74,24 @@ pub fn Game.new(id: PuzzleId, moves: [Move], planned: [Move]) -> Game {
 // This is `:wait` while nothing is aimed at.
 fn Game.aimed_move(self) -> Move { allowed_move(@day.now(), @held, @aim) else :wait }
 
+// Whether the forecast is a hint's, as it is unless the player points somewhere else.
+pub fn Game.is_on_hint(self) -> Bool { @hinted == @aimed_move() }
+
 // The plan that's forecast, which becomes the game's own if the coming turn is played.
 pub fn Game.prospect(self) -> Plan {
   claim every turn, move in result.moves {
-    move
-      == (if turn == @day.turn() and @aim is not none { @aimed_move() } else { @plan.moves[turn] })
+    if turn == @day.turn() and (@aim is not none or @is_on_hint()) {
+      move == @aimed_move()
+    } else if turn > @day.turn() and @is_on_hint() {
+      move == :wait
+    } else {
+      move == @plan.moves[turn]
+    }
   }
 
-  if @aim is none { @plan } else { @plan.with_move(@day.turn(), @aimed_move()) }
+  turn = @day.turn()
+  if @is_on_hint() { return Plan(@plan.moves[..turn]).with_move(turn, @aimed_move()) }
+  if @aim is none { @plan } else { @plan.with_move(turn, @aimed_move()) }
 }
 
 // The move that the coming turn would really make.
@@ -116,15 +131,19 @@ pub fn Game.blocked(self, turn: Size) -> Refusal? {
 pub fn Game.can_drop(self, spot: Spot) -> Bool { allowed_move(@day.now(), @held, spot) is not none }
 
 pub fn Game.lift(edit self, spot: Spot) {
-  claim @held == spot and @aim is none
+  claim @held == spot and (if @hinted is none { @aim is none } else { @is_on_hint() })
+  claim @hinted == (if old @held == spot { old @hinted } else { none })
 
-  @aim = none
+  // Dragging what a hint has picked up is a way to play that hint.
+  if @held != spot { @hinted = none }
+  @aim = hinted_spot(@day.now(), @hinted)
   @held = spot
 }
 
 pub fn Game.put_down(edit self) {
-  claim @held is none and @prospect() == @plan
+  claim @held is none and @hinted is none and @prospect() == @plan
 
+  @hinted = none
   @aim = none
   @held = none
 }
@@ -137,8 +156,13 @@ pub fn Game.aim_at(edit self, spot: Spot) {
 }
 
 pub fn Game.aim_away(edit self, spot: Spot) {
-  if @aim == spot { @aim = none }
+  claim @hinted == old @hinted
+  claim if old @aim == spot { if @hinted is none { @aim is none } else { @is_on_hint() } }
+
+  if @aim == spot { @aim = hinted_spot(@day.now(), @hinted) }
 }
+
+fn hinted_spot(nest: Nest, hinted: Move?) -> Spot? { (try ends_of(nest, try hinted)).1 }
 
 // Returns false if the day is over.
 pub fn Game.play_turn(edit self) -> Bool {
@@ -159,6 +183,7 @@ pub type Response = moved | changed_hand | refused
 // it clicks, while a finger aims with one tap and moves with a second.
 pub fn Game.choose(edit self, spot: Spot) -> Response {
   claim (result == :moved) == (old @aim == spot)
+  claim @hinted is none or (result == :changed_hand and @aim == spot)
   claim if result == :moved { went_as_forecast(old self, self) } else { identical(@day, old @day) }
 
   if @aim == spot and @play_turn() { return :moved }
@@ -169,6 +194,8 @@ pub fn Game.choose(edit self, spot: Spot) -> Response {
   } else if can_lift(@day.now(), spot) {
     @lift(spot)
   } else {
+    if @is_on_hint() { @aim = none }
+    @hinted = none
     return :refused
   }
 
@@ -267,14 +294,20 @@ pub fn Game.edit_plan(edit self, turn: Size, change: Edit) {
 pub fn Game.hint(edit self) -> Advice {
   require not @day.now().is_over()
   claim identical(@day, old @day) and @adviser.knows_a_win_by(result, @day)
-  claim @aimed_move() == (if result is :play(move, _) { move } else { :wait })
+  claim if result is :play(move, _) {
+    @is_on_hint() and @planned() == move and goes_on_with(@day, move, @forecast())
+  } else {
+    @prospect() == @plan
+  }
 
   @put_down()
   advice = @adviser.advise(@day)
-  if advice is :play(move, _) and ends_of(@day.now(), move) is some((from, to)) {
+  :play(move, _) = advice else return advice
+  if ends_of(@day.now(), move) is some((from, to)) {
     @lift(from)
     @aim_at(to)
   }
 
+  @hinted = move
   advice
 }

@@ -23,6 +23,8 @@ pub live plan = @game.plan
 pub live has_moves_to_come = @plan.has_moves_after(@day.turn())
 pub live held = @game.held
 pub live aim = @game.aim
+pub live hinted = @game.hinted
+pub live is_on_hint = @game.is_on_hint()
 pub live planned = @game.planned()
 pub live prospect = @game.prospect()
 pub live forecast = @game.forecast()
@@ -73,13 +75,13 @@ pub fn aim_away(spot: Spot) { @game.aim_away(spot) }
 
 pub fn choose(spot: Spot) {
   response = @game.choose(spot)
-  if response == :refused { @remark = words.objection(@now, @held, spot) } else { step_in() }
+  if response == :refused { @remark = words.objection(@now, @held, spot) } else if @hinted is none { step_in() }
   if response == :moved { finish_turn() }
 }
 
 pub fn lift(spot: Spot) {
-  step_in()
   @game.lift(spot)
+  if @hinted is none { step_in() }
 }
 
 pub fn put_down() {
@@ -132,12 +134,11 @@ pub fn edit_plan(turn: Size, change: Edit) {
   progress.keep_place(@game)
 }
 
-// Plays out the rest of the day. Picking something up stops it, as do the other controls.
+// Plays out the day that's forecast. Picking something up stops it, as do the other controls.
 pub action run_day() {
   skip if running
 
   @remark = none
-  @game.put_down()
   while @game.play_turn() {
     finish_turn()
     await sleep(550ms)
@@ -148,5 +149,6 @@ pub fn hint() {
   if @now.is_over() { return }
   step_in()
   advice = @game.hint()
-  @remark = words.hint(@puzzle.mound, @day.turn(), advice)
+  warning = if @is_on_hint and @has_moves_to_come { " This will replace your plan." } else { "" }
+  @remark = words.hint(@puzzle.mound, @day.turn(), advice) + warning
 }

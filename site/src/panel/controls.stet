@@ -14,7 +14,7 @@ pub view Controls() {
       <button class.primary={not is_settled} on.click={session.play_turn()}>
         <Icon name={icons.sun}/>{words.move_name(session.puzzle.mound, session.planned)}
       </button>
-      if session.aim is none {
+      if session.aim is none or session.is_on_hint {
         <button
           class.primary={is_settled}
           on.click={if session.run_day.running { session.put_down() } else { session.run_day() }}
