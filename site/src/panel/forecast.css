@@ -14,6 +14,10 @@ h3 { margin: 0; color: var(--muted-foreground); font: 400 0.8rem var(--font-sans
 ul { display: grid; gap: 4px; margin: 0; padding: 0; list-style: none; }
 li { margin: 0; }
 .lane { display: grid; grid-template-columns: 5rem repeat(12, minmax(0, 1fr)); gap: 2px; align-items: center; text-align: center; }
+.sunshine { margin-bottom: 2px; color: var(--muted-foreground); font-size: 0.72rem; line-height: 1.1; }
+.sunshine .who { grid-area: 1 / 1 / 3; }
+.sunlit { grid-row: 2; border-radius: 1rem; background: #ffd45e30; color: #ffe39a; }
+.sunlit-top { grid-row: 1; }
 .ruler { margin-bottom: 2px; color: var(--muted-foreground); font-size: 0.72rem; }
 .ruler button { height: 1.5rem; min-height: 0; border-radius: 0.5rem; background: var(--secondary); color: var(--foreground); text-align: center; }
 .ruler button:enabled:hover { box-shadow: inset 0 0 0 1px var(--primary); }

@@ -3,7 +3,7 @@ import icons { Icon }
 import ../brood
 import ../rules/day { Day }
 import ../rules/larva { Climate, maturity }
-import ../rules/sun { last_turn }
+import ../rules/sun { Door, last_turn }
 import ../session
 import ../words
 
@@ -20,6 +20,7 @@ pub view Forecast() {
       )}
     </h3>
     <p class="verdict" aria-live="polite">{words.verdict(day)}</p>
+    <Sunshine/>
     <div class="lane ruler" role="group" aria-label="Go to a turn">
       <span class="who">"Go to turn"</span>
       for turn in 1..=last_turn {
@@ -30,6 +31,23 @@ pub view Forecast() {
       for larva in 0..session.now.brood.size { <Lane day={day} larva={larva}/> }
     </ul>
   </section>
+}
+
+// A bar for each door, over the turns on which it's sunlit.
+view Sunshine() {
+  <div class="lane sunshine">
+    <span class="who">"Sun on"</span>
+    for door in Door.all {
+      <span
+        class="sunlit sunlit-{door.name}"
+        role="img"
+        aria-label="the {door.name} door on turns {door.first_sunny}–{door.last_sunny}"
+        style.grid-column="{door.first_sunny + 1} / {door.last_sunny + 2}"
+      >
+        "{door.name} door"
+      </span>
+    }
+  </div>
 }
 
 view TurnButton(turn: Size) {

@@ -53,3 +53,17 @@ test "an early hatching is pointed out" {
   pass(tab, 5)
   expect prompt(tab).starts_with("Hatching began too soon.")
 }
+
+test "each door's sunshine lies over just its own turns, even those after the day's end" {
+  tab = open_tab("/?nest={each("1", "10", "wild-9")}")
+  turns = tab.bounding_boxes(css(".ruler button"))
+  for (door, first, last) in [("east", 1, 5), ("top", 4, 9), ("west", 8, 12)] {
+    bar = css(".sunlit", text: "{door} door")
+    expect tab.name_of(bar) == "the {door} door on turns {first}–{last}"
+    box = tab.bounding_box(bar)
+    for index, column in turns {
+      expect (box.x < column.x + column.width / 2.0 < box.x + box.width)
+        == (first <= index + 1 <= last)
+    }
+  }
+}
