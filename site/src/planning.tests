@@ -21,6 +21,8 @@ test "going back keeps every move, and only playing the last turn earns stars" {
   go_to(tab, each(1, 8))
   run_out_the_day(tab)
   expect stars_won(tab) == "3 of 3 stars"
+  expect tab.texts(css(".stories li"))[3]
+    == "Odo lost ground in the Pantry on turn 1, and gained ground in the Pantry on turns 2–6."
 }
 
 test "a move that's pointed at, and then made, replaces only the coming turn's" {

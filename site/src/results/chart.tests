@@ -33,10 +33,10 @@ fn leads(day: Day, larva: Size) -> List<Int> {
 }
 
 // Tries every run of turns. `sign` is 1 for ground that was gained, and -1 for ground that was
-// lost.
-fn greatest_run(mound: Mound, day: Day, larva: Size, sign: Int) -> Text? {
+// lost. The result has the run's first turn, and its words.
+fn greatest_run(mound: Mound, day: Day, larva: Size, sign: Int) -> (Int, Text)? {
   ahead = leads(day, larva).map(it => it * sign)
-  var most = 0, place: Text? = none
+  var most = 0, place: (Int, Text)? = none
   for first in 1..ahead.size {
     chamber = day.nests[first].brood[larva].chamber
     for last in first..ahead.size {
@@ -44,7 +44,7 @@ fn greatest_run(mound: Mound, day: Day, larva: Size, sign: Int) -> Text? {
       if ahead[last] - ahead[first - 1] <= most { continue }
       most = ahead[last] - ahead[first - 1]
       turns = if first == last { "turn {first}" } else { "turns {first}–{last}" }
-      place = "in the {mound.chambers[chamber].name} on {turns}"
+      place = (first, "in the {mound.chambers[chamber].name} on {turns}")
     }
   }
 
@@ -53,9 +53,11 @@ fn greatest_run(mound: Mound, day: Day, larva: Size, sign: Int) -> Text? {
 
 fn story(mound: Mound, day: Day, larva: Size) -> Text {
   match (greatest_run(mound, day, larva, 1), greatest_run(mound, day, larva, -1)) {
-    (some(gain), some(loss)) => "gained ground {gain}, and lost ground {loss}"
-    (some(gain), none) => "gained ground {gain}"
-    (none, some(loss)) => "lost ground {loss}"
+    (some(gain), some(loss)) if loss.0 < gain.0 =>
+      "lost ground {loss.1}, and gained ground {gain.1}"
+    (some(gain), some(loss)) => "gained ground {gain.1}, and lost ground {loss.1}"
+    (some(gain), none) => "gained ground {gain.1}"
+    (none, some(loss)) => "lost ground {loss.1}"
     (none, none) => "kept pace with the brood"
   }
 }

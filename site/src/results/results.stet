@@ -9,7 +9,7 @@ import ../session
 import ./chart { Chart }
 import ./diary { Diary }
 import ./plots { growth_plot, lead_plot }
-import ./standings { Stretch, greatest_stretch }
+import ./standings { Stretch, Trend, greatest_stretch }
 
 table Report | label: Str {
   growth     | "Growth"
@@ -80,17 +80,13 @@ fn headline(day: Day) -> Text {
   "{early} of {count} hatched on turn {first}, without the rest."
 }
 
-// Tells of the stretch on which a larva gained the most, and the one on which it lost the most.
+// Tells of the stretch on which a larva gained the most, and the one on which it lost the most, in
+// the order that they happened.
 fn story(day: Day, larva: Size) -> Text {
-  var parts = List<Text>()
-  if greatest_stretch(day, larva, :gaining) is some(best) {
-    parts.push("gained ground {place(best)}")
-  }
-
-  if greatest_stretch(day, larva, :losing) is some(worst) {
-    parts.push("lost ground {place(worst)}")
-  }
-
+  parts = [Trend.gaining, :losing]
+    .filter_map(trend => greatest_stretch(day, larva, trend))
+    .sorted_by(stretch => stretch.first_turn)
+    .map(it => "{if it.trend == :gaining { "gained" } else { "lost" }} ground {place(it)}")
   if parts.is_empty() { "kept pace with the brood" } else { parts.join(", and ") }
 }
 

@@ -35,8 +35,8 @@ test "a loss shows where each larva gained and lost ground" {
   expect tab.count(css(".outcome .stars")) == 0 and not tab.is_visible("Next nest")
   expect tab.texts(css(".stories li")) == [
     "Pip gained ground in the East porch on turn 1, and lost ground in the Cellar on turns 2–5.",
-    "Moss gained ground in the Hall on turns 2–5, and lost ground in the Hall on turn 1.",
-    "Bea gained ground in the Pantry on turns 2–4, and lost ground in the Pantry on turn 1.",
+    "Moss lost ground in the Hall on turn 1, and gained ground in the Hall on turns 2–5.",
+    "Bea lost ground in the Pantry on turn 1, and gained ground in the Pantry on turns 2–4.",
   ]
 
   // Bea's line stops where she hatched, while Pip's runs on until dusk.
