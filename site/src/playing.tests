@@ -103,3 +103,10 @@ pub fn blocked(tab: BrowserTab) -> List<Text> {
 pub fn edit_button(planned_turn: Int, label: Str) -> Text {
   css("#planned-{planned_turn - 1} button", text: label)
 }
+
+// Where a larva's line is on each turn of the chart, without any corners between the turns.
+pub fn line(tab: BrowserTab, name: Str) -> Text {
+  turns = tab.texts(css("text.turn")).map(it => tab.attribute(css("text.turn", text: it), "x"))
+  points = tab.attribute(css("[data-larva={name}] polyline"), "points") else panic("it has no line")
+  points.words().list().filter(point => turns.any(x => x == point.cut(',').0)).join(" ")
+}

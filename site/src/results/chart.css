@@ -10,7 +10,7 @@ text { fill: var(--muted-foreground); font-size: 11px; text-anchor: middle; domi
 
 .line { outline: none; transition: opacity 0.15s; }
 .line text { fill: var(--larva); font-size: 13px; font-weight: 700; text-anchor: start; cursor: default; }
-polyline { fill: none; stroke: var(--larva); stroke-width: 2.5; stroke-linejoin: round; stroke-linecap: round; }
+polyline { fill: none; stroke: var(--larva); stroke-width: 2; stroke-linejoin: round; stroke-linecap: round; }
 circle { fill: var(--climate); stroke: var(--background); stroke-width: 1.5; }
 svg:has(.line:is(:hover, :focus-visible)) .line:not(:hover, :focus-visible) { opacity: 0.2; }
 .line:focus-visible text { text-decoration: underline; }

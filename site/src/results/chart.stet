@@ -42,7 +42,7 @@ view Axes(plot: Plot) {
 
 view Line(day: Day, plot: Plot, larva: Size, label_y: F64) {
   values = plot.lines[larva]
-  points = List.filled_by(values.size, turn => "{plot.x(turn)},{plot.y(values[turn])}")
+  points = plot.course(larva).map(((x, y)) => "{x},{y}")
 
   <g
     class="line"

@@ -71,12 +71,13 @@ fn expect_line(tab: BrowserTab, larva: Size, values: [F64]) {
   low_y = number(tab.attribute(css("text.level", text: low), "y"))
   high_y = number(tab.attribute(css("text.level", text: high), "y"))
   line = "[data-larva={brood.name(larva)}]"
-  points = tab.attribute(css("{line} polyline"), "points") else ""
-  expect points.words().list().size == values.size
-  for turn, point in points.words().list() {
-    (x, y) = point.cut(',')
-    expect tab.attribute(css("text.turn", text: if turn == 0 { "dawn" } else { "{turn}" }), "x")
-      == x
+  corners =
+    (tab.attribute(css("{line} polyline"), "points") else "").words().list().map(it => Text(it))
+  for turn in 0..values.size {
+    x = tab.attribute(css("text.turn", text: if turn == 0 { "dawn" } else { "{turn}" }), "x")
+    [corner] = corners.filter(it => x == it.cut(',').0) else panic("a turn has one corner")
+    expect (corner == corners.last()) == (turn == values.size - 1)
+    y = corner.cut(',').1
     height = (values[turn] - number(low)) / (number(high) - number(low))
     expect 0.0 <= height <= 1.0 and (low_y + (high_y - low_y) * height - number(y)).abs() < 0.501
   }

@@ -9,6 +9,9 @@ const top = 26.0
 pub const bottom = 206.0
 const label_height = 14.0
 
+// This is a little more than a line's width.
+const strand_gap = 3.0
+
 // `lines` has a value for each larva on each turn, with `per_unit` to a unit of the axis. That runs
 // from `low` to `high`, with a rule at every `step` and a stronger one at `baseline`.
 pub data Plot {
@@ -104,6 +107,32 @@ pub fn Plot.y(self, value: Int) -> F64 {
   (
     bottom - (bottom - top) * F64(value - @low * @per_unit) / F64((@high - @low) * @per_unit)
   ).round()
+}
+
+// The corners of a larva's line. It's at its true value on every turn, and between two turns it
+// runs beside any others that would otherwise hide it.
+pub fn Plot.course(self, larva: Size) -> List<(F64, F64)> {
+  // Any wider, and six lines within one unit of the axis could be pushed onto each other.
+  widest_gap = (bottom - top) / F64(@high - @low) / 3.0
+  values = @lines[larva]
+  var corners: List<(F64, F64)> = [(@x(0), @y(values[0]))]
+  for turn in 1..values.size {
+    (x, y) = (@x(turn), @y(values[turn]))
+    shared = @lines.map(
+      line => turn < line.size and line[turn - 1..turn + 1] == values[turn - 1..turn + 1]
+    )
+    (before, after) = (shared[..larva].count(it => it), shared[larva + 1..].count(it => it))
+    if before != after {
+      (run, rise) = (x - @x(turn - 1), y - @y(values[turn - 1]))
+      gap = min(strand_gap * run.hypot(rise) / run, widest_gap)
+      aside = F64(before - after) / 2.0 * gap
+      for back in [0.85, 0.15] { corners.push((x - back * run, y - back * rise + aside)) }
+    }
+
+    corners.push((x, y))
+  }
+
+  corners
 }
 
 // Where each name goes at the right edge, from the top down. A line that gets there has its name

@@ -24,3 +24,25 @@ test "no line ends beside the name of one that stopped earlier" (seed: u32, is_w
     if line.size <= plot.turns() { expect ends.all(end => (end - y).abs() >= 14.0) }
   }
 }
+
+fn height_at(corners: [(F64, F64)], x: F64) -> F64? {
+  next = try corners.find_where(corner => corner.0 > x)
+  (from, to) = (corners[next - 1], corners[next])
+  from.1 + (to.1 - from.1) * (x - from.0) / (to.0 - from.0)
+}
+
+test "lines that coincide or run parallel are drawn at least their own width apart" (seed: u32) {
+  day = played_at_random(Day(levels[seed % 10].dawn), seed)
+  for plot in [growth_plot(day), lead_plot(day)] {
+    for one, line in plot.lines {
+      for other, twin in plot.lines[..one] {
+        for turn in 1..min(line.size, twin.size) {
+          if line[turn] - line[turn - 1] != twin[turn] - twin[turn - 1] { continue }
+          middle = (plot.x(turn - 1) + plot.x(turn)) / 2.0
+          heights = [one, other].filter_map(larva => height_at(plot.course(larva), middle))
+          expect (heights[0] - heights[1]).abs() > 2.0
+        }
+      }
+    }
+  }
+}

@@ -1,11 +1,7 @@
-import test_tabs { BrowserTab, css, open_tab }
-import ../playing { move, pass, turn }
+import test_tabs { css, open_tab }
+import ../playing { line, move, pass, plan_for_the_queen, run_out_the_day, turn }
 
 with test_tabs
-
-fn line(tab: BrowserTab, name: Str) -> Text? {
-  tab.attribute(css("[data-larva={name}] polyline"), "points")
-}
 
 test "a win is charted, with every line ending at maturity" {
   tab = open_tab("/")
@@ -69,7 +65,7 @@ test "the diary lists each turn, and goes back to any of them" {
 test "the name beside the last line to finish is that of the last larva to hatch" {
   tab = open_tab("/?nest=10")
   pass(tab, 11)
-  expect (line(tab, "Bea") else "").ends_with(" 404,26")
+  expect line(tab, "Bea").ends_with(" 404,26")
   expect tab.texts(css(".line text[y='26']")) == ["Bea"]
 }
 
@@ -78,4 +74,17 @@ test "a line can be picked out by the keyboard, as it can by the mouse" {
   pass(tab, 8)
   tab.focus(css("[data-larva=Pip]"))
   expect tab.is_focused(css("[data-larva=Pip]"))
+}
+
+test "Odo's line runs beside Moss's, where they grow alike" {
+  tab = plan_for_the_queen()
+  run_out_the_day(tab)
+  tab.click(each("Growth", "Ahead or behind"))
+  from_turn_2 = ["Moss", "Odo"].map(name => Text(line(tab, name).cut_text(" 127,").1 else ""))
+  drawn = ["Moss", "Odo"].map(name => {
+    points = tab.attribute(css("[data-larva={name}] polyline"), "points") else ""
+    Text(points.cut_text(" 127,").1 else "")
+  })
+
+  expect from_turn_2[0] == from_turn_2[1] and drawn[0] != drawn[1]
 }
