@@ -1,31 +1,36 @@
 .game {
   display: grid;
-  grid-template: "stage masthead" auto "stage panel" minmax(0, 1fr) / minmax(0, 1fr) clamp(25rem, 35vw, 36rem);
+  grid-template: "stage masthead" auto "stage panel" minmax(0, 1fr) / minmax(0, 1fr) clamp(25rem, 37vw, 36rem);
   height: 100dvh;
 }
 
 .stage { grid-area: stage; min-height: 0; }
-.masthead { grid-area: masthead; display: flex; align-items: center; padding: 0.75rem 0.75rem 0.5rem 1.25rem; }
-.title { margin-right: auto; }
-.title p { margin: 0; color: var(--muted-foreground); font-size: 0.85rem; }
-h1 { margin: 0; color: var(--primary-text); font-size: 1.7rem; white-space: nowrap; }
+.masthead { grid-area: masthead; display: flex; align-items: center; padding: 0.4rem 0.75rem 0.2rem 1.25rem; }
+.title { display: flex; flex-wrap: wrap; align-items: baseline; column-gap: 0.6rem; margin-right: auto; }
+.title p { margin: 0; color: var(--muted-foreground); font-size: 0.72rem; }
+h1 { margin: 0; color: var(--primary-text); font-size: 1.3rem; white-space: nowrap; }
 
 .panel {
   grid-area: panel;
   display: flex;
   flex-direction: column;
-  gap: 0.9rem;
-  padding: 0.25rem 1.25rem 1rem;
+  gap: 0.45rem;
+  padding: 0.25rem 1.25rem 0.5rem;
   overflow-y: auto;
 }
+
+/* The list's height doesn't depend on its moves, so the buttons under it stay put as they're played. */
+.panel > :global(.to-come) { flex: 1 1 0; min-height: 4rem; max-height: 16rem; overflow-y: auto; }
+
+@media (height > 1000px) { .panel { gap: 0.6rem; } }
 
 @media (width < 760px), (orientation: portrait) {
   .game { grid-template: "masthead" "stage" "panel" / minmax(0, 1fr); height: auto; }
   .masthead { padding: 0.4rem 0.4rem 0.4rem 0.9rem; }
-  h1 { font-size: 1.3rem; }
   .stage :global(.scene) { max-height: 62dvh; }
   .panel { gap: 0.6rem; padding: 0.6rem 0.6rem 1.5rem; }
 
   /* The forecast has to be in sight along with the picture, so the links and the lesson go last. */
-  .panel > :global(:is(nav, header)) { order: 1; }
+  .panel > :global(:is(nav, header)) { order: 2; }
+  .panel > :global(.to-come) { order: 1; flex: none; min-height: 0; max-height: none; }
 }

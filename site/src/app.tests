@@ -60,6 +60,29 @@ test "a phone shows the largest nest, its forecast and the move's button at once
   expect button.y + button.height <= 780.0 and not tab.overflows_horizontally(css("html"))
 }
 
+test "a laptop shows the forecast, four of the wordiest moves and the buttons, without scrolling" {
+  tab = open_tab("/")
+  nest = each("9", "10", "wild-9")
+  moves = List.filled(4, Text(`{"shift":[10,7]}`)).join(",")
+  tab.store(:local, "bookmark", "\{\"plans\":\{\"{nest}\":[{moves}]}}")
+  tab.visit("/?nest={nest}")
+  tab.resize(1366, 768)
+  tab.press("h")
+  expect tab.count(css(".blocked")) == 4
+  expect bottom(tab, ".to-come li:last-child") <= bottom(tab, ".to-come")
+  buttons = bottom(tab, ".controls")
+  expect buttons <= 768.0
+
+  // The buttons don't move when the list empties.
+  tab.click("Restart")
+  expect bottom(tab, ".controls") == buttons
+}
+
+fn bottom(tab: BrowserTab, selector: Str) -> F64 {
+  box = tab.bounding_box(css(selector))
+  box.y + box.height
+}
+
 fn any_of(tab: BrowserTab, selector: Str, edit dice: random.Rng) -> Text? {
   places = List.filled_by(
     tab.count(css(".target")),

@@ -11,11 +11,12 @@ pub view Controls() {
       {session.remark else words.prompt(session.now, session.held, session.forecast)}
     </p>
     <div class="buttons">
-      <button class.primary={not is_settled} on.click={session.play_turn()}>
+      <button class="play" class.primary={not is_settled} on.click={session.play_turn()}>
         <Icon name={icons.sun}/>{words.move_name(session.puzzle.mound, session.planned)}
       </button>
       if session.aim is none or session.is_on_hint {
         <button
+          class="run"
           class.primary={is_settled}
           on.click={if session.run_day.running { session.put_down() } else { session.run_day() }}
         >

@@ -1,5 +1,17 @@
 .to-come { outline: none; font-size: 0.75rem; line-height: 1.15; }
-p { margin: 0; color: var(--muted-foreground); }
+
+p {
+  display: grid;
+  place-items: center;
+  height: 100%;
+  margin: 0;
+  padding: 0.5rem;
+  border: 1px dashed var(--border);
+  border-radius: var(--radius);
+  color: var(--muted-foreground);
+  text-align: center;
+}
+
 ol { display: grid; gap: 2px; margin: 0; padding: 0; list-style: none; }
 
 li {

@@ -1,6 +1,6 @@
-header { display: grid; grid-template-columns: 1fr auto; gap: 0.2rem 0.5rem; align-items: baseline; }
-h2 { margin: 0; font: 700 1.35rem var(--font-heading); }
-p { grid-column: 1 / -1; margin: 0; color: var(--muted-foreground); }
+header { display: grid; grid-template-columns: 1fr auto; gap: 0.1rem 0.5rem; align-items: baseline; }
+h2 { margin: 0; font: 700 1.2rem var(--font-heading); }
+p { grid-column: 1 / -1; margin: 0; color: var(--muted-foreground); font-size: 0.82rem; line-height: 1.25; }
 .score { color: var(--primary-text); font-size: 0.85rem; }
 
 nav { display: flex; gap: 3px; }
@@ -10,7 +10,7 @@ nav > * {
   flex: 1;
   place-items: center;
   place-content: center;
-  min-height: 2.7rem;
+  min-height: 2.25rem;
   border: 1px solid transparent;
   border-radius: 0.5rem;
   background: var(--card);
@@ -18,6 +18,8 @@ nav > * {
   font-weight: 600;
   text-decoration: none;
 }
+
+@media (pointer: coarse) { nav > * { min-height: 2.7rem; } }
 
 nav > :hover { border-color: var(--border); }
 nav > :is([aria-current], .current) { border-color: var(--primary); color: var(--primary-text); }
