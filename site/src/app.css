@@ -26,11 +26,12 @@ h1 { margin: 0; color: var(--primary-text); font-size: 1.3rem; white-space: nowr
 
 @media (width < 760px), (orientation: portrait) {
   .game { grid-template: "masthead" "stage" "panel" / minmax(0, 1fr); height: auto; }
-  .masthead { padding: 0.4rem 0.4rem 0.4rem 0.9rem; }
+  .masthead { padding: 0.25rem 0.4rem 0.25rem 0.9rem; }
   .stage :global(.scene) { max-height: 62dvh; }
-  .panel { gap: 0.6rem; padding: 0.6rem 0.6rem 1.5rem; }
+  .panel { padding: 0.35rem 0.6rem 1.5rem; }
 
-  /* The forecast has to be in sight along with the picture, so the links and the lesson go last. */
-  .panel > :global(:is(nav, header)) { order: 2; }
+  /* The title, the forecast and the play button have to be in sight along with the picture. */
   .panel > :global(.to-come) { order: 1; flex: none; min-height: 0; max-height: none; }
+  .panel > :global(.legend) { order: 2; }
+  .game .panel > :global(:is(nav, .lesson)) { order: 3; margin-top: 0.2rem; }
 }

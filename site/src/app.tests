@@ -60,6 +60,14 @@ test "a phone shows the largest nest, its forecast and the move's button at once
   expect button.y + button.height <= 780.0 and not tab.overflows_horizontally(css("html"))
 }
 
+test "a phone shows the nest's title and par, and every chamber's name, on its first screen" {
+  tab = open_tab("/?nest=10")
+  tab.resize(375, 600)
+  expect bottom(tab, "h2") <= 600.0 and bottom(tab, ".score") <= 600.0
+  names = tab.bounding_boxes(css(".chamber .name"))
+  expect tab.texts(css(".chamber .name")).size == 9 and names.all(box => box.height >= 8.0)
+}
+
 test "a laptop shows the forecast, four of the wordiest moves and the buttons, without scrolling" {
   tab = open_tab("/")
   nest = each("9", "10", "wild-9")

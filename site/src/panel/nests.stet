@@ -13,8 +13,8 @@ pub view Heading() {
     <span class="score">
       "{count_moves(session.day.moves).with_noun("move", "moves")} · par {session.puzzle.par()}"
     </span>
-    if not session.now.is_over() { <p>{session.puzzle.lesson}</p> }
   </header>
+  if not session.now.is_over() { <p class="lesson">{session.puzzle.lesson}</p> }
 }
 
 pub view NestLinks() {

@@ -11,6 +11,12 @@ path { stroke-linecap: round; stroke-linejoin: round; }
 .limbs { fill: none; stroke: var(--larva); stroke-width: 2.6; }
 .newborn { scale: 0.88; translate: 0 6px; animation: hatch 0.6s cubic-bezier(0.3, 1.8, 0.6, 1), hop 0.8s 0.6s ease-in-out infinite; }
 
+/* On a phone, the chamber's name is larger, and needs the room above. */
+@media (width < 600px) {
+  .growing { translate: 0 8px; transform: scale(0.85); }
+  .newborn { scale: 0.7; translate: 0 13px; }
+}
+
 @keyframes wriggle { 50% { transform: rotate(-4deg) scale(1.04, 0.95); } }
 @keyframes hatch { from { transform: scale(0.2) rotate(-40deg); } }
 @keyframes hop { 50% { transform: translateY(-5px) rotate(-6deg); } }
