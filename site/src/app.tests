@@ -34,6 +34,7 @@ test "the shortcuts work, apart from while the help is open" {
 
   tab.click("Help")
   expect tab.has_text(css("dialog"), "the top door on turns 4–9")
+  expect tab.has_text(css("dialog"), "Earlier and Later swap")
   tab.press("n")
   tab.click("Back to the nest")
   expect turn(tab) == 1

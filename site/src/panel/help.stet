@@ -40,6 +40,24 @@ pub view Help(on.close) {
       "touch screen, tap once to look and again to move. Waiting and undoing are free, and a win "
       "within par earns three stars."
     </p>
+    <p>
+      <b>"Plan the whole day. "</b>
+      "Your moves make a plan, which the forecast and the play buttons follow. Choose a turn's "
+      "number in the forecast to go back or forward to it, keeping every move. A new move replaces "
+      "only that turn's. Undo forgets the move that it takes back, and Restart clears the plan."
+    </p>
+    <p>
+      <b>"Adjust it. "</b>
+      "The moves to come are listed under the forecast. Earlier and Later swap a move's turn with "
+      "the one beside it, and Remove forgets it. A move that the rules would refuse is marked as "
+      "blocked. Its turn passes as a wait, and it works again if you clear its way. Stars come when "
+      "the day is played to its end, and count only the moves that were made."
+    </p>
+    <p>
+      <b>"Hints ignore the plan. "</b>
+      "Playing one, or letting the day run on it, drops your moves to come. Escape, or any other "
+      "choice, dismisses it and keeps them."
+    </p>
     <shortcuts.Sheet commands={commands.all} class="wide-only"/>
     <footer><button class="primary" on.click={on.close()}>"Back to the nest"</button></footer>
   </dialog.Dialog>
