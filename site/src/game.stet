@@ -56,7 +56,9 @@ pub fn Game.new(id: PuzzleId, moves: [Move], planned: [Move]) -> Game {
   }
 
   claim every left: Game {
-    if left.puzzle.dawn == id.puzzle().dawn and left.day.moves == moves and left.plan.moves == planned {
+    if left.puzzle.dawn == id.puzzle().dawn
+        and left.day.moves == moves
+        and left.plan.moves == planned {
       result.plan == left.plan
     }
   }
@@ -68,7 +70,13 @@ pub fn Game.new(id: PuzzleId, moves: [Move], planned: [Move]) -> Game {
   saved = Plan(planned)
   fits = saved.moves.all(move => puzzle.dawn.knows(move))
     and saved.played(puzzle.dawn, turns: moves.size).moves == moves
-  Game { id, adviser: Adviser(puzzle), puzzle, plan: if fits { saved } else { Plan(day.moves) }, day }
+  Game {
+    id,
+    adviser: Adviser(puzzle),
+    puzzle,
+    plan: if fits { saved } else { Plan(day.moves) },
+    day,
+  }
 }
 
 // This is `:wait` while nothing is aimed at.
@@ -90,7 +98,10 @@ pub fn Game.prospect(self) -> Plan {
   }
 
   turn = @day.turn()
-  if @is_on_hint() { return Plan(@plan.moves[..turn]).with_move(turn, @aimed_move()) }
+  if @is_on_hint() {
+    return Plan(@plan.moves[..turn]).with_move(turn, @aimed_move())
+  }
+
   if @aim is none { @plan } else { @plan.with_move(turn, @aimed_move()) }
 }
 
@@ -157,7 +168,9 @@ pub fn Game.aim_at(edit self, spot: Spot) {
 
 pub fn Game.aim_away(edit self, spot: Spot) {
   claim @hinted == old @hinted
-  claim if old @aim == spot { if @hinted is none { @aim is none } else { @is_on_hint() } }
+  claim if old @aim == spot {
+    if @hinted is none { @aim is none } else { @is_on_hint() }
+  }
 
   if @aim == spot { @aim = hinted_spot(@day.now(), @hinted) }
 }
