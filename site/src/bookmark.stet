@@ -29,7 +29,9 @@ pub fn Bookmark.keep(edit self, id: PuzzleId, moves: [Move], plan: [Move]) {
 
   // Playing in one nest never costs the game in another.
   claim every other: PuzzleId {
-    if other != id { @moves_in(other) == old @moves_in(other) and @plan_in(other) == old @plan_in(other) }
+    if other != id {
+      @moves_in(other) == old @moves_in(other) and @plan_in(other) == old @plan_in(other)
+    }
   }
 
   @set_aside[@nest] = @moves

@@ -8,7 +8,11 @@ pub const all: List<Command<Shortcut>> = [
   Command { id: :play, label: "Play the turn that's forecast", keys: "n" },
   Command { id: :undo, label: "Undo", keys: "u" },
   Command { id: :hint, label: "Hint", keys: "h" },
-  Command { id: :put_down, label: "Put back what you picked up, or dismiss a hint", keys: "escape" },
+  Command {
+    id: :put_down,
+    label: "Put back what you picked up, or dismiss a hint",
+    keys: "escape",
+  },
 ]
 
 pub fn run(shortcut: Shortcut) {

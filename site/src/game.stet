@@ -3,7 +3,7 @@
 import ./puzzles/advice { Advice, Adviser }
 import ./puzzles/catalog { PuzzleId }
 import ./puzzles/puzzle { Puzzle }
-import ./rules/day { Day, goes_on_with }
+import ./rules/day { Day, goes_on_with, same_moves_same_day }
 import ./rules/nest { Move, Nest, Refusal }
 import ./rules/plan { Edit, Plan, plan_comes_true, unless_blocked }
 import ./rules/sun { last_turn }
@@ -25,7 +25,12 @@ pub type Game {
   claim @plan.leads_to(@day) and @plan.moves.all(move => @puzzle.dawn.knows(move))
   claim if @aim is some(spot) { allowed_move(@day.now(), @held, spot) is not none }
   claim if @hinted is some(move) {
-    @day.now().refusal(move) is none and @held == ends_of(@day.now(), move).map(ends => ends.0)
+    @day.now().refusal(move) is none
+      and if move == :wait {
+        @held is none
+      } else {
+        allowed_move(@day.now(), @held, hinted_spot(@day.now(), @hinted)) == move
+      }
   }
   claim every method { @id == old @id and identical(@puzzle, old @puzzle) }
 
@@ -68,15 +73,16 @@ pub fn Game.new(id: PuzzleId, moves: [Move], planned: [Move]) -> Game {
   puzzle = id.puzzle()
   day = Day(puzzle.dawn).followed_by(moves) else Day(puzzle.dawn)
   saved = Plan(planned)
-  fits = saved.moves.all(move => puzzle.dawn.knows(move))
-    and saved.played(puzzle.dawn, turns: moves.size).moves == moves
-  Game {
-    id,
-    adviser: Adviser(puzzle),
-    puzzle,
-    plan: if fits { saved } else { Plan(day.moves) },
-    day,
+  plan = if saved.fits(day) { saved } else { Plan(day.moves) }
+  prove every left: Game {
+    if left.puzzle.dawn == puzzle.dawn and left.day.moves == moves { left.day == day }
+  } by {
+    if left.puzzle.dawn == puzzle.dawn and left.day.moves == moves {
+      same_moves_same_day(left.day, day)
+    }
   }
+
+  Game { id, adviser: Adviser(puzzle), puzzle, day, plan }
 }
 
 // This is `:wait` while nothing is aimed at.
@@ -123,8 +129,12 @@ pub fn Game.forecast(self) -> Day {
   claim result.now().is_over()
   claim result.begins_like(@day, @day.turn()) and @prospect().leads_to(result)
   claim if @day.now().is_over() { result == @day }
+  claim if @is_on_hint() { goes_on_with(@day, @aimed_move(), result) }
 
-  @prospect().played(@puzzle.dawn)
+  plan = @prospect()
+  finished = plan.played(@puzzle.dawn)
+  proof plan_comes_true(plan, @day, finished)
+  finished
 }
 
 // Why a move of the plan is blocked in the forecast. One that the forecast leaves out is judged by
@@ -183,10 +193,13 @@ pub fn Game.play_turn(edit self) -> Bool {
   claim if result { went_as_forecast(old self, self) } else { identical(@day, old @day) }
   claim @held is none
 
+  spec foretold = @forecast()
   (plan, move) = (@prospect(), @planned())
   @put_down()
   if not @day.play(move) { return false }
   @plan = plan
+  proof plan_comes_true(@plan, @day, foretold)
+  proof plan_comes_true(@plan, @forecast(), foretold)
   true
 }
 
@@ -248,6 +261,7 @@ pub fn Game.go_to(edit self, turn: Size) {
 
   @put_down()
   @day = @plan.played(@puzzle.dawn, turns: turn - 1)
+  proof plan_comes_true(@plan, @day, @plan.played(@puzzle.dawn))
 }
 
 pub fn Game.undo(edit self) {

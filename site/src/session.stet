@@ -75,7 +75,12 @@ pub fn aim_away(spot: Spot) { @game.aim_away(spot) }
 
 pub fn choose(spot: Spot) {
   response = @game.choose(spot)
-  if response == :refused { @remark = words.objection(@now, @held, spot) } else if @hinted is none { step_in() }
+  if response == :refused {
+    @remark = words.objection(@now, @held, spot)
+  } else if @hinted is none {
+    step_in()
+  }
+
   if response == :moved { finish_turn() }
 }
 

@@ -32,7 +32,10 @@ pub view Controls() {
       <button disabled={session.day.turn() == 0} on.click={session.undo()}>
         <Icon name={icons.undo_2}/>"Undo"
       </button>
-      <button disabled={session.day.turn() == 0 and not session.has_moves_to_come} on.click={session.restart()}>
+      <button
+        disabled={session.day.turn() == 0 and not session.has_moves_to_come}
+        on.click={session.restart()}
+      >
         <Icon name={icons.sunrise}/>"Restart"
       </button>
       <button on.click={session.hint()}><Icon name={icons.lightbulb}/>"Hint"</button>

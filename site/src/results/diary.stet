@@ -47,12 +47,7 @@ fn columns(brood_size: Size) -> List<Column> {
 view Replay(turn: Size) {
   label = "Play turn {turn} again"
 
-  <button
-    class="ghost small"
-    aria-label={label}
-    data-tip={label}
-    on.click={session.go_to(turn)}
-  >
+  <button class="ghost small" aria-label={label} data-tip={label} on.click={session.go_to(turn)}>
     <Icon name={icons.undo_2}/>{turn}
   </button>
 }

@@ -14,6 +14,12 @@ pub type Day { pub readonly nests: List<Nest>, pub readonly moves: List<Move> }
     nest.brood.size == @nests[0].brood.size
       and (every index, larva in nest.brood { larva.growth >= @nests[0].brood[index].growth })
   }
+  // A day has no more turns than the sun does, and keeps its chambers and tunnels.
+  claim every turn, nest in @nests {
+    turn <= nest.turn
+      and nest.heat.size == @nests[0].heat.size
+      and nest.tunnels.size == @nests[0].tunnels.size
+  }
 
 pub fn Day.new(take dawn: Nest) -> Day { Day { nests: [dawn], moves: [] } }
 
@@ -170,6 +176,15 @@ pub proof fn same_moves_same_nest(one: Day, other: Day, turn: Size) {
   claim one.nests[turn] == other.nests[turn]
 
   if turn > 0 { same_moves_same_nest(one, other, turn - 1) }
+}
+
+pub proof fn same_moves_same_day(one: Day, other: Day) {
+  require one.nests[0] == other.nests[0] and one.moves == other.moves
+  claim one == other
+
+  prove every turn in 0..=one.turn() { one.nests[turn] == other.nests[turn] } by {
+    same_moves_same_nest(one, other, turn)
+  }
 }
 
 // A day that can end in a win is won already, or else allows that win's next move.

@@ -1,5 +1,5 @@
 // What the player means to do on each turn, and the day that comes of it.
-import ./day { Day, same_moves_same_nest }
+import ./day { Day }
 import ./nest { Move, Nest, Refusal }
 import ./sun { last_turn }
 
@@ -26,9 +26,9 @@ pub fn Plan.has_moves_after(self, turns: Size) -> Bool {
 }
 
 pub table Edit | label: Str {
-  earlier | "Earlier"
-  later | "Later"
-  remove | "Remove"
+  earlier      | "Earlier"
+  later        | "Later"
+  remove       | "Remove"
 }
 
 // Where this edit puts the move that's at `turn`, unless it removes it.
@@ -41,7 +41,12 @@ pub fn Edit.destination(self, turn: Size) -> Int? {
 }
 
 pub fn Plan.edited(take self, turn: Size, change: Edit) -> Plan {
-  if change.destination(turn) is some(other) { @moves.swap(turn, other) } else { @moves[turn] = :wait }
+  if change.destination(turn) is some(other) {
+    @moves.swap(turn, other)
+  } else {
+    @moves[turn] = :wait
+  }
+
   self
 }
 
@@ -56,6 +61,17 @@ pub spec fn Plan.leads_to(self, day: Day) -> Bool {
     day.moves[turn]
       == (if day.nests[turn].refusal(@moves[turn]) is none { @moves[turn] } else { :wait })
   }
+}
+
+// Whether this could be the plan of that day, with no move that names what the nest doesn't have.
+pub fn Plan.fits(self, day: Day) -> Bool {
+  claim result == (@leads_to(day) and @moves.all(move => day.nests[0].knows(move)))
+
+  for turn, made in day.moves {
+    if made != unless_blocked(@moves[turn], day.nests[turn]) { return false }
+  }
+
+  @moves.all(move => day.nests[0].knows(move))
 }
 
 // Follows the plan from dawn, until the day is over or this many turns have been played.
@@ -95,4 +111,18 @@ pub proof fn plan_comes_true(plan: Plan, day: Day, finished: Day) {
   claim day.turn() <= finished.turn()
   claim day.nests == finished.nests[..day.turn() + 1] and day.moves == finished.moves[..day.turn()]
   claim day.now().is_over() == (day.turn() == finished.turn())
+
+  prove every turn in 0..=min(day.turn(), finished.turn()) {
+    day.nests[turn] == finished.nests[turn]
+  } by {
+    same_plan_same_nest(plan, day, finished, turn)
+  }
+}
+
+proof fn same_plan_same_nest(plan: Plan, one: Day, other: Day, turn: Size) {
+  require plan.leads_to(one) and plan.leads_to(other) and one.nests[0] == other.nests[0]
+  require turn <= one.turn() and turn <= other.turn()
+  claim one.nests[turn] == other.nests[turn]
+
+  if turn > 0 { same_plan_same_nest(plan, one, other, turn - 1) }
 }
