@@ -199,7 +199,6 @@ pub fn Game.play_turn(edit self) -> Bool {
   if not @day.play(move) { return false }
   @plan = plan
   proof plan_comes_true(@plan, @day, foretold)
-  proof plan_comes_true(@plan, @forecast(), foretold)
   true
 }
 

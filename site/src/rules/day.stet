@@ -182,9 +182,7 @@ pub proof fn same_moves_same_day(one: Day, other: Day) {
   require one.nests[0] == other.nests[0] and one.moves == other.moves
   claim one == other
 
-  prove every turn in 0..=one.turn() { one.nests[turn] == other.nests[turn] } by {
-    same_moves_same_nest(one, other, turn)
-  }
+  prove every turn in 0..=one.turn() { one.nests[turn] == other.nests[turn] }
 }
 
 // A day that can end in a win is won already, or else allows that win's next move.

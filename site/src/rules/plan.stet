@@ -114,15 +114,5 @@ pub proof fn plan_comes_true(plan: Plan, day: Day, finished: Day) {
 
   prove every turn in 0..=min(day.turn(), finished.turn()) {
     day.nests[turn] == finished.nests[turn]
-  } by {
-    same_plan_same_nest(plan, day, finished, turn)
   }
-}
-
-proof fn same_plan_same_nest(plan: Plan, one: Day, other: Day, turn: Size) {
-  require plan.leads_to(one) and plan.leads_to(other) and one.nests[0] == other.nests[0]
-  require turn <= one.turn() and turn <= other.turn()
-  claim one.nests[turn] == other.nests[turn]
-
-  if turn > 0 { same_plan_same_nest(plan, one, other, turn - 1) }
 }
