@@ -111,3 +111,19 @@ test "editing empties the hand, and pauses a running day" {
   wait(3s)
   expect turn(tab) == before and tab.count(css(".target.open")) == 0
 }
+
+test "in a full plan, a move stays in sight as the keys take it from end to end" {
+  tab = open_tab("/")
+  moves = List.filled_by(12, index => "\{\"shift\":[{index},{index + 1}]}").join(",")
+  tab.store(:local, "bookmark", "\{\"plans\":\{\"10\":[{moves}]}}")
+  tab.visit("/?nest=10")
+  tab.resize(1366, 768)
+  list = tab.bounding_box(css(".to-come"))
+  for (label, start, end) in [("Later", 1, 11), ("Earlier", 12, 2)] {
+    tab.focus(edit_button(start, label))
+    for _ in 0..10 { tab.press("enter") }
+    button = tab.bounding_box(edit_button(end, label))
+    expect tab.is_focused(edit_button(end, label))
+    expect list.y <= button.y and button.y + button.height <= list.y + list.height
+  }
+}
