@@ -2,7 +2,7 @@
 
 A puzzle in a cutaway ant mound. Larvae grow faster in warmer chambers, and you have twelve turns of daylight to make them all hatch on the same one. There are ten numbered nests, and endless wild ones that can be shared by their addresses.
 
-Click or drag a larva or a plug of soil, point at a marked spot to see the forecast, and click or let go to move. On a touch screen, tap once to look and again to move. Tab and Enter work too. When the forecast's rows line up, let the day run. Afterward, a chart shows where each larva gained or lost ground. Point at a line, or Tab to it, to see it alone.
+Click or drag a larva or a plug of soil, point at a marked spot to see the forecast, and click or let go to move. On a touch screen, tap once to look and again to move. Tab and Enter work too. Choose a turn's number to go back or forward, and move the listed moves earlier or later. When the forecast's rows line up, let the day run. Afterward, a chart shows where each larva gained or lost ground. Point at a line, or Tab to it, to see it alone.
 
 It's written in Stet, whose pages are experimental and have been tried mostly in Chromium.
 
@@ -62,10 +62,15 @@ These hold for any nest and any moves, provided that the call returns. No claim 
 - Until it's over, the moves in step 1 are all allowed, and no others are. So an unhatched larva can be carried to any empty chamber that open tunnels lead to, and never past a plug. Which reason is given for refusing a carry or a shift is only tested.
 - A turn moves only the larva or the plug that was chosen, and no two larvae share a chamber.
 
-**The forecast** (rules/day.stet, game.stet)
+**The plan and its forecast** (rules/plan.stet, game.stet)
 
-- The game's forecast is of the move from the spot that's held to the one that's aimed at, or else of waiting. Apart from going back, nothing can change a game's day except by making that very move. With an empty hand, choosing the two ends of any allowed move brings up its forecast, and choosing a spot makes the move only if that spot was aimed at already. Passing the player's clicks, drags and keys on to the game is only tested.
-- After a move and any number of waits, every temperature, plug and larva is as that move's forecast had it. The day ends on the forecast turn, and is won just if the forecast was. The verdict's wording is only tested.
+- Each turn that's played or forecast makes its planned move if the rules allow it, and otherwise waits. So no plan makes a move that the rules forbid.
+- The forecast follows the plan, with the move from the spot that's held to the one that's aimed at in place of the coming turn's. With an empty hand, choosing the two ends of any allowed move brings up its forecast, and choosing a spot makes the move only if that spot was aimed at already.
+- Playing a turn leaves every temperature, plug and larva as was forecast, and the rest of the forecast as it was. So playing turn after turn ends in just the day that was forecast. It replaces only that turn's move, unless it plays a hint, which drops the later ones.
+- A move that the forecast follows is marked as blocked exactly if the forecast doesn't make it. The reason that's given, and the verdict's wording, are only tested.
+- Going to a turn changes neither the plan nor how its day ends, and never ends or wins the day.
+- Editing swaps two neighboring turns or removes one move, and changes no turn that's been played. Undo forgets only the move of the turn that it takes back, and Restart forgets them all.
+- Nothing else changes a game's day or its plan. Passing the player's clicks, drags and keys on to the game is only tested, and so is the timer that lets the day run.
 - Working out a forecast always ends, and never panics.
 
 **The results** (results/plots.stet, results/standings.stet)
@@ -75,13 +80,13 @@ These hold for any nest and any moves, provided that the call returns. No claim 
 
 **Saved games and best results** (bookmark.stet, records.stet)
 
-- Keeping a game's moves replaces those of its own nest, and changes no other nest's. Moves that were played in a nest can always be taken up there again.
-- Noting a game changes the records only if it was won, and then only for its own nest, which keeps the fewer of that game's moves and its earlier best. No result is lost or gets worse.
+- Keeping a game's moves and plan replaces those of its own nest, and changes no other nest's. A game that was played in a nest can always be taken up there again, with its plan and its coming turn. One that's given no plan has nothing to come.
+- Noting a game changes the records only if it was won, and then only for its own nest, which keeps the fewer of the moves that were really made and its earlier best. No result is lost or gets worse.
 - The compiler checks that only three small functions write to the browser's storage. What they write is only tested. The proof doesn't cover the storage itself: what can't be read counts as empty, and if two tabs save within a few milliseconds, one save may be lost. So a win is noted again whenever it's on the screen, which is only tested.
 
 **Hints and wild nests** (puzzles/, game.stet)
 
-- A hint's move is allowed, and is the next on a line that wins from the present position, with as many more moves as the hint counts. It becomes the move that's forecast, and isn't made for you. If waiting would win, the hint is to wait. A hint to undo goes back to the latest turn from which a win is known, and isn't given while you're on a line that's already known.
+- A hint's move is allowed, and is the next on a line that wins from the present position, with as many more moves as the hint counts. It becomes the move that's forecast, followed by waits, and asking changes neither the day nor the plan. Pointing away from another spot brings its forecast back. If waiting would win, the hint is to wait. A hint to undo goes back to the latest turn from which a win is known, and isn't given while you're on a line that's already known.
 - If at most two more moves would win, a hint never says to undo, and counts no more moves than the fewest that win. That holds whichever wins are known already, so also after an undo or a reload.
 - Whoever plays a hint has either won, or gets a next hint that counts no more moves than the first said were left. So following hints wins, within the first one's count. A reload in between isn't covered.
 - A wild nest can be won at its par, which is at most 3, and in no fewer moves. Its lesson's wording is only tested.
@@ -97,8 +102,10 @@ These hold for any nest and any moves, provided that the call returns. No claim 
 
 - Everything that the page draws, and how it hears the player. Page tests read back the thermometers, flows, forecast, stars and saved games.
 - Whole games are played in all ten nests and three wild ones, by clicks, drags, taps, keys, hints, undo, reloading and letting the day run. The forecast on the screen is compared with each turn that follows, and its verdict with the outcome.
-- In the same nests, both charts, the sentences and the diary's figures are compared with a plain model.
-- Tab reaches each line of a chart, and no line ends beside the name of one that stopped earlier.
+- The list of moves to come, its buttons and their focus, the forecast's heading and sunlit doors, and the ways to play or dismiss a hint. Random changes to a plan are also compared with a plain model.
+- What fits: four moves to come at 1366×768, and the chambers' names, the title and par on a phone. A longer list scrolls by itself, and on a phone it comes after the play buttons, so that they stay put.
+- In the ten nests and those three wild ones, both charts, the sentences and the diary's figures are compared with a plain model.
+- Lines that coincide are drawn side by side between turns. Tab reaches each line of a chart, and no line ends beside the name of one that stopped earlier.
 - Nothing is in hand while the day runs by itself.
 - Each numbered nest can be won at par, and trying every shorter game finds no win.
 - For a sample of seeds, digging a wild nest succeeds, and waiting alone doesn't win it. Three addresses still open the nests that they always have.
@@ -110,11 +117,11 @@ No test listens to the sound, or times the page. Timed by hand in Chromium, the 
 
 | In site/src/ | |
 |-|-|
-| rules/ | The sun, heat, growth, a turn, and a day with its forecast |
+| rules/ | The sun, heat, growth, a turn, a day, and a plan for one |
 | puzzles/ | The mounds, the numbered and wild nests, and the search behind hints |
-| game.stet, bookmark.stet, records.stet | A day with what's in hand, the saved games and the best results, as values with claims |
+| game.stet, bookmark.stet, records.stet | A day with its plan and what's in hand, the saved games and the best results, as values with claims |
 | session.stet, progress.stet | The vars that hold those, and what the browser keeps |
 | scene/ | The picture, and the layer over it that takes clicks |
-| panel/, results/ | The forecast, the controls and the help, and the charts afterward |
+| panel/, results/ | The forecast, the moves to come, the controls and the help, and the charts afterward |
 
-The page uses Stet's look, icons, dialog, tabs, tooltips, shortcuts and data table. It leaves out extra/undo, since a day already keeps every turn for the chart, and toasts, since a message belongs in the prompt beside the forecast. The forecast isn't a data table because it's a timeline, whose rows end at different turns.
+The page uses Stet's look, icons, dialog, tabs, tooltips, shortcuts and data table. It leaves out extra/undo, since a day already keeps every turn for the chart, and toasts, since a message belongs in the prompt beside the forecast. The forecast isn't a data table because it's a timeline, whose rows end at different turns. The moves to come aren't an extra/sortable list, since that reorders rows, and a move has to be able to go to a turn that has no row.
