@@ -15,7 +15,7 @@ pub view MovesToCome() {
         }
       </ol>
     } else {
-      <p>"No moves to come. Go to an earlier turn, and your later moves are listed here."</p>
+      <p>"No moves to come. Make some and go back to an earlier turn, to adjust them here."</p>
     }
   </section>
 }
