@@ -1,5 +1,6 @@
 import icons { Icon }
 import widgets/shortcuts
+import widgets/toasts
 import widgets/tooltips
 import ./commands
 import ./panel/controls { Controls }
@@ -39,6 +40,7 @@ view Page() {
         <Controls/>
       }
     </div>
+    <toasts.ToastList/>
     <tooltips.Tooltips/>
   </main>
 }

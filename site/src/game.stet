@@ -1,5 +1,6 @@
 // A day that's being played, with its plan and whatever the player has picked up. Only the methods
 // here can change it, so their claims hold for the mouse, a finger, the keys and the hints alike.
+import ./plan_code
 import ./puzzles/advice { Advice, Adviser }
 import ./puzzles/catalog { PuzzleId }
 import ./puzzles/puzzle { Puzzle }
@@ -83,6 +84,35 @@ pub fn Game.new(id: PuzzleId, moves: [Move], planned: [Move]) -> Game {
   }
 
   Game { id, adviser: Adviser(puzzle), puzzle, day, plan }
+}
+
+// This nest at dawn, with a link's plan to come, or none if any of that plan can't be used.
+pub fn Game.with_linked_plan(self, code: Str) -> Game? {
+  claim never panics
+  claim (result is not none)
+    == (plan_code.decode(code) is some(plan) and plan.moves.all(move => @puzzle.dawn.knows(move)))
+  claim if result is some(game) {
+    game.id == @id
+      and game.puzzle.dawn == @puzzle.dawn
+      and game.day.turn() == 0
+      and plan_code.encode(game.plan) == code
+      and game.prospect() == game.plan
+  }
+
+  (plan, day) = (try plan_code.decode(code), Day(@puzzle.dawn))
+  if not plan.fits(day) { return none }
+  Game { id: @id, adviser: @adviser, puzzle: @puzzle, day, plan }
+}
+
+// Whatever a friend was doing in the nest, a link gives them the sender's plan, and the same day.
+pub proof fn link_brings_the_same_day(sender: Game, friend: Game) {
+  require friend.puzzle.dawn == sender.puzzle.dawn
+  claim friend.with_linked_plan(plan_code.encode(sender.plan)) is some(opened)
+    and opened.plan == sender.plan
+    and (if sender.prospect() == sender.plan { opened.forecast() == sender.forecast() })
+    and (if sender.day.now().is_over() { opened.forecast() == sender.day })
+
+  plan_code.every_plan_reads_back(sender.plan)
 }
 
 // This is `:wait` while nothing is aimed at.

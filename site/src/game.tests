@@ -78,3 +78,27 @@ test "any plan is forecast as the model plays it, and then runs that way" (
   while game.play_turn() {}
   expect game.day == foretold
 }
+
+test "a link with any moves in it is refused, or else played by the rules" (
+  nest: u8,
+  picks: List<(Bool, u8, u8)>,
+) {
+  var model = Model { dawn: levels[nest % 10].dawn }, words = List.filled(12, Text("w"))
+  var is_known = true
+  (larvae, chambers, tunnels) =
+    (model.dawn.brood.size, model.dawn.heat.size, model.dawn.tunnels.size)
+  for index, (is_carry, first, second) in picks[..min(12, picks.size)] {
+    // Each number may be one too large for the nest.
+    (one_limit, other_limit) = if is_carry { (larvae, chambers) } else { (tunnels, tunnels) }
+    (one, other) = (Int(first) % (one_limit + 1), Int(second) % (other_limit + 1))
+    if one == one_limit or other == other_limit { is_known = false }
+    words[index] = "{if is_carry { "c" } else { "s" }}{one}.{other}"
+    model.moves[index + 1] = if is_carry { :carry(one, other) } else { :shift(one, other) }
+  }
+
+  opened = Game(:level(nest % 10 + 1), [], []).with_linked_plan(words.join("-") + "-end")
+  expect (opened is not none) == is_known
+  var game = opened else return
+  while game.play_turn() {}
+  expect game.day.moves == model.whole_day()
+}

@@ -1,5 +1,6 @@
 // The game that's being played, and what the page does around each change to it.
 import router
+import widgets/toasts
 import ./game { Game }
 import ./progress
 import ./puzzles/catalog { PuzzleId }
@@ -11,6 +12,9 @@ import ./spots { Spot }
 import ./words
 
 var game = Game(catalog.first, [], [])
+
+// The address that this game belongs to.
+var address = ""
 
 // An answer to the last thing that the player did, which is shown in place of the usual prompt.
 pub var remark: Text? = none
@@ -40,10 +44,16 @@ tested claim if run_day.running { @held is none }
 task follow_address {
   restart on router.url
 
+  if router.url == @address { return }
+  @address = router.url
+  code = router.query("plan")
   if catalog.parse(router.query("nest") else "") is some(wanted) {
     open(wanted)
+    if code is some(linked) { take_up(linked) }
   } else {
-    router.replace("?nest={(progress.last_played() else catalog.first).slug()}")
+    open(progress.last_played() else catalog.first)
+    show_plain_address()
+    if code is not none { reject_link() }
   }
 }
 
@@ -59,6 +69,32 @@ fn open(wanted: PuzzleId) {
   step_in()
   nurse.dismiss()
   @game = progress.saved_game(wanted)
+}
+
+fn take_up(code: Str) {
+  linked = @game.with_linked_plan(code) else return reject_link()
+
+  // Looking at a link mustn't cost the player a game of their own.
+  if @day.turn() == 0 and not @has_moves_to_come { progress.keep_place(linked) }
+  @game = linked
+  @remark = "This plan came from a link."
+}
+
+// The results have no prompt to show a remark in.
+fn reject_link() {
+  message = "That link's plan couldn't be read."
+  if @now.is_over() { toasts.show(message, duration: 10s) } else { @remark = message }
+}
+
+// Once the game has changed, a reload has to bring it back, and not the link that it began with.
+fn keep_place() {
+  progress.keep_place(@game)
+  if router.query("plan") is not none { show_plain_address() }
+}
+
+fn show_plain_address() {
+  router.replace("?nest={@id.slug()}")
+  @address = Window.address()
 }
 
 // The player has done something, so the day stops running and the last remark is out of date.
@@ -102,7 +138,7 @@ pub fn play_turn() {
 fn finish_turn() {
   last = @day.turn() - 1
   nurse.send(@puzzle.mound, @day.nests[last], @day.moves[last])
-  progress.keep_place(@game)
+  keep_place()
   if @day.is_won() { progress.record_win(@game) }
   sound.mark_turn(@day)
 }
@@ -126,7 +162,7 @@ pub fn restart() {
 fn finish_jump() {
   step_in()
   nurse.dismiss()
-  progress.keep_place(@game)
+  keep_place()
 }
 
 pub fn blocked(turn: Size) -> Refusal? { @game.blocked(turn) }
@@ -136,7 +172,7 @@ pub fn can_edit(turn: Size, change: Edit) -> Bool { @game.can_edit(turn, change)
 pub fn edit_plan(turn: Size, change: Edit) {
   step_in()
   @game.edit_plan(turn, change)
-  progress.keep_place(@game)
+  keep_place()
 }
 
 // Plays out the day that's forecast. Picking something up stops it, as do the other controls.
