@@ -1,6 +1,7 @@
 .game {
+  --panel-width: clamp(25rem, 37vw, 36rem);
   display: grid;
-  grid-template: "stage masthead" auto "stage panel" minmax(0, 1fr) / minmax(0, 1fr) clamp(25rem, 37vw, 36rem);
+  grid-template: "stage masthead" auto "stage panel" minmax(0, 1fr) / minmax(0, 1fr) var(--panel-width);
   height: 100dvh;
 }
 
@@ -22,6 +23,9 @@ h1 { margin: 0; color: var(--primary-text); font-size: 1.3rem; white-space: nowr
 /* The list's height doesn't depend on its moves, so the buttons under it stay put as they're played. */
 .panel > :global(.to-come) { flex: 1 1 0; min-height: 4rem; max-height: 16rem; overflow-y: auto; }
 
+/* A toast lies over the foot of the picture, where it hides none of the panel. */
+.game :global(.toasts) { --toasts-inset: auto calc(var(--panel-width) + 0.5rem) 0.25rem auto; }
+
 @media (height > 1000px) { .panel { gap: 0.6rem; } }
 
 @media (width < 760px), (orientation: portrait) {
@@ -29,6 +33,7 @@ h1 { margin: 0; color: var(--primary-text); font-size: 1.3rem; white-space: nowr
   .masthead { padding: 0.25rem 0.4rem 0.25rem 0.9rem; }
   .stage :global(.scene) { max-height: 62dvh; }
   .panel { padding: 0.35rem 0.6rem 1.5rem; }
+  .game :global(.toasts) { --toasts-inset: 0.25rem 0.5rem auto auto; }
 
   /* The title, the forecast and the play button have to be in sight along with the picture. */
   .panel > :global(.to-come) { order: 1; flex: none; min-height: 0; max-height: none; }

@@ -8,11 +8,14 @@ import ./panel/forecast { Forecast, Legend }
 import ./panel/help { Help }
 import ./panel/moves { MovesToCome }
 import ./panel/nests { Heading, NestLinks }
+import ./panel/sharing { BrowserCopier, Copier, RefusedLink }
 import ./progress
 import ./results/results { Results }
 import ./scene/scene { Scene }
 import ./session
 import ./sound
+
+with Copier = BrowserCopier {}
 
 // Nothing else writes to what the browser keeps. What these three write is only tested.
 claim never uses Storage.set except [progress.keep_place, progress.record_win, sound.toggle]
@@ -40,6 +43,7 @@ view Page() {
         <Controls/>
       }
     </div>
+    <RefusedLink/>
     <toasts.ToastList/>
     <tooltips.Tooltips/>
   </main>

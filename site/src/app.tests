@@ -1,5 +1,5 @@
 import random
-import test_tabs { BrowserTab, css, open_tab }
+import test_tabs { BrowserTab, css, open_tab, wait }
 import ./playing { forecast_heat, lanes, present_heat, turn }
 
 with test_tabs
@@ -35,6 +35,7 @@ test "the shortcuts work, apart from while the help is open" {
   tab.click("Help")
   expect tab.has_text(css("dialog"), "the top door on turns 4–9")
   expect tab.has_text(css("dialog"), "Earlier and Later swap")
+  expect tab.has_text(css("dialog"), "Copy link copies")
   tab.press("n")
   tab.click("Back to the nest")
   expect turn(tab) == 1
@@ -85,6 +86,28 @@ test "a laptop shows the forecast, four of the wordiest moves and the buttons, w
   // The buttons don't move when the list empties.
   tab.click("Restart")
   expect bottom(tab, ".controls") == buttons
+}
+
+test "Copy link shares one row with its neighbors, and its news moves and hides none of the panel" {
+  set_time_limit(120s)
+  tab = open_tab("/?nest=10&plan=c0.2-c2.0-c1.3-s11.14-w-w-w-w-w-w-w-w-end")
+  (width, height) = each((320, 600), (360, 780), (400, 780), (800, 700), (1366, 768))
+  tab.resize(width, height)
+  for row in [".minor", ".next-steps"] {
+    buttons = tab.bounding_boxes(css("{row} > *"))
+    expect buttons.size == 4 and buttons.all(box => box.y == buttons[0].y and box.height < 43.0)
+    expect not tab.overflows_horizontally(css(row)) and not tab.overflows_horizontally(css("html"))
+    for _ in 0..8 { tab.press("n") }
+  }
+
+  stories = tab.bounding_box(css(".stories"))
+  tab.click("Copy link")
+  wait(1s)
+  (toast, panel) = (tab.bounding_box(css(".toast")), tab.bounding_box(css(".panel")))
+  expect toast.x >= 0.0 and toast.y >= 0.0 and toast.y + toast.height <= F64(height)
+  expect toast.x + toast.width <= panel.x or toast.y + toast.height <= panel.y
+  expect tab.bounding_box(css(".stories")) == stories
+  if width == 1366 { expect stories.y + stories.height <= 768.0 }
 }
 
 fn bottom(tab: BrowserTab, selector: Str) -> F64 {

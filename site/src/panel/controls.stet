@@ -2,6 +2,7 @@
 import icons { Icon }
 import ../session
 import ../words
+import ./sharing { CopyLink }
 
 pub view Controls() {
   is_settled = session.aim is none and (session.forecast.is_won() or session.now.any_hatched())
@@ -28,7 +29,7 @@ pub view Controls() {
         </button>
       }
     </div>
-    <div class="buttons">
+    <div class="buttons minor">
       <button disabled={session.day.turn() == 0} on.click={session.undo()}>
         <Icon name={icons.undo_2}/>"Undo"
       </button>
@@ -39,6 +40,7 @@ pub view Controls() {
         <Icon name={icons.sunrise}/>"Restart"
       </button>
       <button on.click={session.hint()}><Icon name={icons.lightbulb}/>"Hint"</button>
+      <CopyLink/>
     </div>
   </div>
 }

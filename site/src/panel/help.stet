@@ -58,6 +58,11 @@ pub view Help(on.close) {
       "Playing one, or letting the day run on it, drops your moves to come. Escape, or any other "
       "choice, dismisses it and keeps them."
     </p>
+    <p>
+      <b>"Send it to a friend. "</b>
+      "Copy link copies this nest's address with your whole plan. It opens at dawn, with all of your "
+      "moves to come."
+    </p>
     <shortcuts.Sheet commands={commands.all} class="wide-only"/>
     <footer><button class="primary" on.click={on.close()}>"Back to the nest"</button></footer>
   </dialog.Dialog>

@@ -4,6 +4,7 @@ import widgets/tabs
 import ../brood
 import ../panel/forecast { Legend }
 import ../panel/nests { Stars }
+import ../panel/sharing { CopyLink }
 import ../rules/day { Day, count_moves }
 import ../session
 import ./chart { Chart }
@@ -64,6 +65,7 @@ view NextSteps(is_won: Bool) {
     <button class.primary={not is_won} on.click={session.restart()}>
       <Icon name={icons.sunrise}/>"Restart"
     </button>
+    <CopyLink/>
     if is_won {
       <a class="button primary" href="?nest={session.id.following().slug()}">
         "Next nest"<Icon name={icons.arrow_right}/>
