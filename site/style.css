@@ -18,7 +18,7 @@
 /* The picture grows with the window, so the panel should too. */
 @media (width > 1600px) and (height > 900px) { :root { font-size: 120%; } }
 
-/* The picture, the forecast and the chart all use one color for each climate. */
+/* The picture, the forecast and the diary all use one color for each climate. */
 .climate-cold { --climate: #7fb0f5; }
 .climate-cool { --climate: #86d6bd; }
 .climate-warm { --climate: #ffd45e; }

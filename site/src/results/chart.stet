@@ -1,7 +1,16 @@
 // A line for each larva across the turns of a finished day.
 import ../brood
 import ../rules/day { Day }
+import ../rules/larva { Climate }
 import ./plots { Plot, bottom, left, right }
+
+// Color says whose a dot is, so its shape has to tell the warmth.
+table dot_outline(climate: Climate) -> Literal {
+  :cold => "M-5 -3.5 H5 L0 5.5 Z"
+  :cool => "M-3.5 -3.5 H3.5 V3.5 H-3.5 Z"
+  :warm => "M-4 0 A4 4 0 0 0 4 0 A4 4 0 0 0 -4 0 Z"
+  :hot  => "M-5 3.5 H5 L0 -5.5 Z"
+}
 
 pub view Chart(day: Day, plot: Plot) {
   <figure>
@@ -21,9 +30,17 @@ pub view Chart(day: Day, plot: Plot) {
       }
     </svg>
     <figcaption>
-      "{plot.title}, by turn. Dots show each chamber's warmth, and a big one is a hatching."
+      "{plot.title}, by turn. A dot's shape shows the warmth, and a big one is a hatching."
     </figcaption>
   </figure>
+  <ul class="key" aria-label="The dots' shapes">
+    for climate in Climate.all {
+      <li>
+        <svg viewBox="-6 -6 12 12" aria-hidden="true"><path d={dot_outline(climate)}/></svg>
+        <b>"+{climate.pace}"</b>" {climate.range}"
+      </li>
+    }
+  </ul>
 }
 
 view Axes(plot: Plot) {
@@ -54,13 +71,16 @@ view Line(day: Day, plot: Plot, larva: Size, label_y: F64) {
   >
     <polyline points={points.join(" ")}/>
     for turn in 1..values.size {
-      <circle
-        class="climate-{day.nests[turn].climate_of(larva).name}"
-        cx={plot.x(turn)}
-        cy={plot.y(values[turn])}
-        r={if turn == day.hatch_turn(larva) { 7 } else { 4 }}
-      />
+      climate = day.nests[turn].climate_of(larva)
+      (x, y) = plot.dot(larva, turn, label_y)
+      <g transform="translate({x} {y})">
+        <path
+          class="dot climate-{climate.name}"
+          class.hatching={turn == day.hatch_turn(larva)}
+          d={dot_outline(climate)}
+        />
+      </g>
     }
-    <text x={right + 11.0} y={label_y}>{brood.name(larva)}</text>
+    <text x={right + 18.0} y={label_y}>{brood.name(larva)}</text>
   </g>
 }

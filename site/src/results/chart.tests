@@ -85,6 +85,35 @@ fn expect_line(tab: BrowserTab, larva: Size, values: [F64]) {
   expect 0.0 < number(tab.attribute(css("{line} text"), "y")) < 232.0
 }
 
+// Reads each dot's shape against the key.
+fn expect_dots(tab: BrowserTab, day: Day, larva: Size, turns: Size) {
+  line = "[data-larva={brood.name(larva)}]"
+  expect tab.count(css("{line} .dot")) == turns
+  for turn in 1..=turns {
+    nest = day.nests[turn]
+    entry = 1 + [15, 20, 25].count(step => nest.heat[nest.brood[larva].chamber] >= step)
+    expect tab.attribute(css("{line} > g:nth-of-type({turn}) .dot"), "d")
+      == tab.attribute(css(".key li:nth-child({entry}) path"), "d")
+  }
+}
+
+test "a dot's shape tells its chamber's warmth, in either chart" {
+  set_time_limit(120s)
+  id = PuzzleId.level(each(4, 10))
+  day = Day(id.puzzle().dawn).left_alone()
+  tab = open_results(id, day)
+  expect tab.texts(css(".key li")) == ["+0 under 15°", "+1 15–19°", "+2 20–24°", "+3 25° and up"]
+  shapes =
+    [1, 2, 3, 4].filter_map(entry => tab.attribute(css(".key li:nth-child({entry}) path"), "d"))
+  expect Set.of(shapes).size == 4
+  for larva in 0..day.now().brood.size {
+    expect_dots(tab, day, larva, sizes(day, larva).find(24) else 12)
+  }
+
+  tab.click("Ahead or behind")
+  for larva in 0..day.now().brood.size { expect_dots(tab, day, larva, leads(day, larva).size - 1) }
+}
+
 test "the charts, the sentences and the diary tell of the day that was played" {
   set_time_limit(120s)
   index = each(0..sample_nests.size)
@@ -103,7 +132,7 @@ test "the charts, the sentences and the diary tell of the day that was played" {
   expect tab.texts(css(".move")) == day.moves
     .filter(move => move != :wait)
     .map(move => Text(if move is :shift(_, _) { "plug" } else { "carry" }))
-  expect tab.count(css("circle[r='7']")) == day.now().brood.count(larva => larva.growth >= 24)
+  expect tab.count(css(".dot.hatching")) == day.now().brood.count(larva => larva.growth >= 24)
   for larva in 0..count {
     grown = sizes(day, larva)
     expect_line(tab, larva, grown[..(grown.find(24) else 12) + 1].map(it => F64(it)))

@@ -12,6 +12,9 @@ const label_height = 14.0
 // This is a little more than a line's width.
 const strand_gap = 3.0
 
+// This is about a dot's width.
+const dot_gap = 8.0
+
 // `lines` has a value for each larva on each turn, with `per_unit` to a unit of the axis. That runs
 // from `low` to `high`, with a rule at every `step` and a stronger one at `baseline`.
 pub data Plot {
@@ -133,6 +136,18 @@ pub fn Plot.course(self, larva: Size) -> List<(F64, F64)> {
   }
 
   corners
+}
+
+// Where a larva's dot goes, given the height of its name. Dots that would hide each other are
+// fanned out sideways. On the last turn, where a whole brood may meet, they go beside their names.
+pub fn Plot.dot(self, larva: Size, turn: Size, label_y: F64) -> (F64, F64) {
+  value = @lines[larva][turn]
+  shared = @lines.map(line => line.get(turn) == value)
+  (before, others) = (shared[..larva].count(it => it), shared.count(it => it) - 1)
+  if others == 0 { return (@x(turn), @y(value)) }
+  if turn == @turns() { return (right + dot_gap, label_y) }
+  width = min(F64(others) * dot_gap, 0.7 * (@x(turn) - @x(turn - 1)))
+  (@x(turn) + width * (F64(before) / F64(others) - 0.5), @y(value))
 }
 
 // Where each name goes at the right edge, from the top down. A line that gets there has its name

@@ -46,3 +46,34 @@ test "lines that coincide or run parallel are drawn at least their own width apa
     }
   }
 }
+
+test "a dot is at its value and nearest its own turn, or beside its name, and none hides another" (
+  seed: u32,
+  is_won: Bool,
+) {
+  puzzle = levels[seed % 10]
+  day = if is_won {
+    puzzle.solved() else panic("the solution wins")
+  } else {
+    played_at_random(Day(puzzle.dawn), seed)
+  }
+
+  for plot in [growth_plot(day), lead_plot(day)] {
+    for turn in 1..=plot.turns() {
+      var drawn = List<(Int, F64, F64)>()
+      for (larva, label_y) in plot.labels() {
+        value = plot.lines[larva].get(turn) else continue
+        (x, y) = plot.dot(larva, turn, label_y)
+        if x > right {
+          expect turn == plot.turns() and y == label_y
+        } else {
+          expect y == plot.y(value)
+            and (x - plot.x(turn)).abs() < (right - left) / F64(2 * plot.turns())
+        }
+
+        expect drawn.all(dot => dot.0 != value or (dot.1 - x).hypot(dot.2 - y) >= 4.0)
+        drawn.push((value, x, y))
+      }
+    }
+  }
+}

@@ -37,9 +37,11 @@ pub view Results(day: Day) {
       match @report {
         :growth => <Chart day={day} plot={growth_plot(day)}/>
         :lead => <Chart day={day} plot={lead_plot(day)}/>
-        :diary => <Diary day={day}/>
+        :diary => {
+          <Diary day={day}/>
+          <Legend/>
+        }
       }
-      <Legend/>
     </tabs.Panel>
   </div>
   <ul class="stories" aria-label="Ground gained and lost on the brood's average">

@@ -37,7 +37,7 @@ test "a loss shows where each larva gained and lost ground" {
 
   // Bea's line stops where she hatched, while Pip's runs on until dusk.
   expect line(tab, "Bea") == "34,101 65,86 96,71 127,56 157,41 188,26"
-  expect tab.count(css("[data-larva=Pip] circle")) == 12
+  expect tab.count(css("[data-larva=Pip] .dot")) == 12
 
   // In thirds, Pip trailed by 11, 7, 9, 11, 13 and 16, and the axis has 5 pixels to a third.
   tab.click("Ahead or behind")
