@@ -2,7 +2,7 @@
 
 A puzzle in a cutaway ant mound. Larvae grow faster in warmer chambers, and you have twelve turns of daylight to make them all hatch on the same one. There are ten numbered nests, and endless wild ones that can be shared by their addresses.
 
-Click or drag a larva or a plug of soil, point at a marked spot to see the forecast, and click or let go to move. On a touch screen, tap once to look and again to move. Tab and Enter work too. Choose a turn's number to go back or forward, and move the listed moves earlier or later. When the forecast's rows line up, let the day run. Afterward, a chart shows where each larva gained or lost ground. Point at a line, or Tab to it, to see it alone.
+Click or drag a larva or a plug of soil, point at a marked spot to see the forecast, and click or let go to move. On a touch screen, tap once to look and again to move. Tab and Enter work too. Choose a turn's number to go back or forward, and move the listed moves earlier or later. When the forecast's rows line up, let the day run. Afterward, a chart shows where each larva gained or lost ground. Point at a line, or Tab to it, to see it alone. "Copy link" sends your plan to a friend.
 
 It's written in Stet, whose pages are experimental and have been tried mostly in Chromium.
 
@@ -82,6 +82,13 @@ These hold for any nest and any moves, provided that the call returns. No claim 
 - Nothing else changes a game's day or its plan. Passing the player's clicks, drags and keys on to the game is only tested, and so is the timer that lets the day run.
 - Working out a forecast always ends, and never panics.
 
+**Links** (plan_code.stet, game.stet, puzzles/catalog.stet)
+
+- Any game's plan, spelled for a link and read in the same nest, is accepted and is exactly the same plan, at dawn. Its forecast is the sender's, leaving aside what they have hinted or pointed at, or else the day that they finished.
+- A nest's name in an address reads back as that nest. Putting the name and the plan into an address, and taking them out again, is only tested.
+- A plan that's cut short anywhere is refused, and so is one that names a larva, chamber or tunnel that the nest lacks. Any other text is refused too, unless it's exactly how some plan is spelled, which is checked on every call by spelling the plan again.
+- Reading a link's plan never panics, whatever its text. It gives a game like any other, so the claims above hold, and it makes no move that the rules forbid. That the page then draws it is only tested.
+
 **The results** (results/plots.stet, results/standings.stet)
 
 - The growth chart's figures are each larva's growth, up to 24, on every turn until it hatches. The lead chart's are its exact lead over the brood's average, until the first hatching. All are within their axes. Turning them into pixels is only tested.
@@ -112,9 +119,11 @@ These hold for any nest and any moves, provided that the call returns. No claim 
 - Everything that the page draws, and how it hears the player. Page tests read back the thermometers, flows, forecast, stars and saved games.
 - Whole games are played in all ten nests and three wild ones, by clicks, drags, taps, keys, hints, undo, reloading and letting the day run. The forecast on the screen is compared with each turn that follows, and its verdict with the outcome.
 - The list of moves to come, its buttons and their focus, the forecast's heading and sunlit doors, and the ways to play or dismiss a hint. Random changes to a plan are also compared with a plain model.
-- What fits: four moves to come at 1366×768, and the chambers' names, the title and par on a phone. A longer list scrolls by itself, and on a phone it comes after the play buttons, so that they stay put.
+- Copying a link by mouse, touch and keys, what the page says, and what a link does to the saved game and the address. A browser that refuses is faked. That its link is selected, and that Ctrl+C copies it, was only tried by hand.
+- What fits: four moves to come at 1366×768, "Copy link" in its row from 320 pixels up, and the chambers' names, the title and par on a phone. A longer list scrolls by itself, and on a phone it comes after the play buttons, so that they stay put.
 - In the ten nests and those three wild ones, both charts, the sentences and the diary's figures are compared with a plain model.
 - Lines that coincide are drawn side by side between turns. Tab reaches each line of a chart, and no line ends beside the name of one that stopped earlier.
+- Each dot's shape matches the key, and no two dots are drawn in one place. Their colors were only looked at.
 - Nothing is in hand while the day runs by itself.
 - Each numbered nest can be won at par, and trying every shorter game finds no win.
 - For a sample of seeds, digging a wild nest succeeds, and waiting alone doesn't win it. Three addresses still open the nests that they always have.
@@ -129,8 +138,9 @@ No test listens to the sound, or times the page. Timed by hand in Chromium, the 
 | rules/ | The sun, heat, growth, a turn, a day, and a plan for one |
 | puzzles/ | The mounds, the numbered and wild nests, and the search behind hints |
 | game.stet, bookmark.stet, records.stet | A day with its plan and what's in hand, the saved games and the best results, as values with claims |
+| plan_code.stet | A plan as a link spells it |
 | session.stet, progress.stet | The vars that hold those, and what the browser keeps |
 | scene/ | The picture, and the layer over it that takes clicks |
-| panel/, results/ | The forecast, the moves to come, the controls and the help, and the charts afterward |
+| panel/, results/ | The forecast, the moves to come, the controls, copying a link and the help, and the charts afterward |
 
-The page uses Stet's look, icons, dialog, tabs, tooltips, shortcuts and data table. It leaves out extra/undo, since a day already keeps every turn for the chart, and toasts, since a message belongs in the prompt beside the forecast. The forecast isn't a data table because it's a timeline, whose rows end at different turns. The moves to come aren't an extra/sortable list, since that reorders rows, and a move has to be able to go to a turn that has no row.
+The page uses Stet's look, icons, dialog, tabs, toasts, tooltips, shortcuts and data table. A message belongs in the prompt beside the forecast, so there are only two toasts: "Link copied.", which mustn't replace a hint, and a bad link's message over a finished game, which has no prompt. It leaves out extra/undo, since a day already keeps every turn for the chart. The forecast isn't a data table because it's a timeline, whose rows end at different turns. The moves to come aren't an extra/sortable list, since that reorders rows, and a move has to be able to go to a turn that has no row.
