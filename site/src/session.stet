@@ -94,7 +94,7 @@ fn keep_place() {
 
 fn show_plain_address() {
   router.replace("?nest={@id.slug()}")
-  @address = Window.address()
+  @address = router.url
 }
 
 // The player has done something, so the day stops running and the last remark is out of date.
