@@ -56,7 +56,7 @@ The brief left these open:
 
 ## What's proved
 
-These hold for any nest and any moves, provided that the call returns. No claim covers what a view draws, so each proof stops at the figures that the view is given.
+These hold for any nest and any moves. The proofs cover the game's rules and figures. Passing your clicks, drags and keys on to the game is only tested, and so is everything that the page draws or puts into words. A proof rules out a crash or a hang only where it says so.
 
 **Heat and growth** (rules/)
 
@@ -74,40 +74,47 @@ These hold for any nest and any moves, provided that the call returns. No claim 
 **The plan and its forecast** (rules/plan.stet, game.stet)
 
 - Each turn that's played or forecast makes its planned move if the rules allow it, and otherwise waits. So no plan makes a move that the rules forbid.
-- The forecast follows the plan, with the move from the spot that's held to the one that's aimed at in place of the coming turn's. With an empty hand, choosing the two ends of any allowed move brings up its forecast, and choosing a spot makes the move only if that spot was aimed at already.
-- Playing a turn leaves every temperature, plug and larva as was forecast, and the rest of the forecast as it was. So playing turn after turn ends in just the day that was forecast. It replaces only that turn's move, unless it plays a hint, which drops the later ones.
-- A move that the forecast follows is marked as blocked exactly if the forecast doesn't make it. The reason that's given, and the verdict's wording, are only tested.
+- The forecast follows the plan, with any move that you're pointing at in place of the coming turn's.
+- With an empty hand, you can bring up the forecast of any allowed move, by choosing what to move and then where. Choosing a spot makes a move only if you were already pointing at it.
+- Playing a turn leaves every temperature, plug and larva as was forecast, and the rest of the forecast as it was. So playing turn after turn ends in just the day that was forecast.
+- Playing a turn replaces only that turn's move in the plan, unless it's a hint's move, which drops the later ones. Telling your own move from a hint's is only tested.
+- A move in the plan that's being forecast is marked as blocked exactly if the forecast doesn't make it. The reason that's given is only tested.
 - Going to a turn changes neither the plan nor how its day ends, and never ends or wins the day.
 - Editing swaps two neighboring turns or removes one move, and changes no turn that's been played. Undo forgets only the move of the turn that it takes back, and Restart forgets them all.
-- Nothing else changes a game's day or its plan. Passing the player's clicks, drags and keys on to the game is only tested, and so is the timer that lets the day run.
-- Working out a forecast always ends, and never panics.
+- Nothing else that you do in a game changes its day or its plan. Opening a nest or a link puts another game in its place, which is only tested. So is the timer that lets the day run.
+- Working out a forecast always ends, and never crashes.
 
 **Links** (plan_code.stet, game.stet, puzzles/catalog.stet)
 
-- Any game's plan, spelled for a link and read in the same nest, is accepted and is exactly the same plan, at dawn. Its forecast is the sender's, leaving aside what they have hinted or pointed at, or else the day that they finished.
+- Any plan that's written for a link reads back in the same nest as exactly that plan, at dawn. Its day goes just as it does for the sender.
 - A nest's name in an address reads back as that nest. Putting the name and the plan into an address, and taking them out again, is only tested.
-- A plan that's cut short anywhere is refused, and so is one that names a larva, chamber or tunnel that the nest lacks. Any other text is refused too, unless it's exactly how some plan is spelled, which is checked on every call by spelling the plan again.
-- Reading a link's plan never panics, whatever its text. It gives a game like any other, so the claims above hold, and it makes no move that the rules forbid. That the page then draws it is only tested.
+- A plan that's cut short anywhere is refused. So is any other text that isn't exactly how a plan is written, which is checked on every call by writing the plan out again.
+- A plan is refused if any of its moves is found to name a larva, chamber or tunnel that the nest lacks. Finding those is only tested.
+- Reading a link's plan never crashes, whatever its text. It gives a game like any other, which makes no move that the rules forbid.
 
 **The results** (results/plots.stet, results/standings.stet)
 
-- The growth chart's figures are each larva's growth, up to 24, on every turn until it hatches. The lead chart's are its exact lead over the brood's average, until the first hatching. All are within their axes. Turning them into pixels is only tested.
-- The turns that are picked for "gained ground" are a whole run on which that larva was in that chamber and gained on every turn, and no other such run gained more. None is picked only if it never gained. The same goes for "lost ground". Ties, and putting it into words, are only tested.
+- The growth chart's figures are each larva's growth, up to 24, on every turn until it hatches. The lead chart's are its exact lead over the brood's average, until the first hatching. All are within their axes.
+- "Gained ground" names a whole run of turns on which the larva stayed in one chamber and kept gaining, and no other such run gained more. It's left out only if the larva never gained. The same goes for "lost ground". Which run is named in a tie is only tested.
 
 **Saved games and best results** (bookmark.stet, records.stet)
 
-- Keeping a game's moves and plan replaces those of its own nest, and changes no other nest's. A game that was played in a nest can always be taken up there again, with its plan and its coming turn. One that's given no plan has nothing to come.
-- Noting a game changes the records only if it was won, and then only for its own nest, which keeps the fewer of the moves that were really made and its earlier best. No result is lost or gets worse.
-- The compiler checks that only three small functions write to the browser's storage. What they write is only tested. The proof doesn't cover the storage itself: what can't be read counts as empty, and if two tabs save within a few milliseconds, one save may be lost. So a win is noted again whenever it's on the screen, which is only tested.
+- Saving a game replaces the one that was saved for its nest, and changes no other nest's.
+- A game's saved moves and plan are enough to bring it back, with that plan and the same coming turn. One that was saved with no plan has nothing to come.
+- Only a win changes a best result, and only for its own nest. It counts the moves that were really made, and replaces the earlier best if they're fewer. It never removes a result, or makes one worse.
+- The compiler checks that only three small functions write to the browser's storage. When they save, what they write and reading it back are only tested. So is the rule that looking at a link never costs you a game.
+- The storage itself can still lose things. What can't be read counts as empty, and if two tabs save within a few milliseconds, one save may be lost. So a win is saved again whenever it's on the screen, which is only tested.
 
 **Hints and wild nests** (puzzles/, game.stet)
 
-- A hint's move is allowed, and is the next on a line that wins from the present position, with as many more moves as the hint counts. It becomes the move that's forecast, followed by waits, and asking changes neither the day nor the plan. Pointing away from another spot brings its forecast back. If waiting would win, the hint is to wait. A hint to undo goes back to the latest turn from which a win is known, and isn't given while you're on a line that's already known.
-- If at most two more moves would win, a hint never says to undo, and counts no more moves than the fewest that win. That holds whichever wins are known already, so also after an undo or a reload.
-- Whoever plays a hint has either won, or gets a next hint that counts no more moves than the first said were left. So following hints wins, within the first one's count. A reload in between isn't covered.
-- A wild nest can be won at its par, which is at most 3, and in no fewer moves. Its lesson's wording is only tested.
-- In any nest, the first hint at dawn counts no more moves than par, so following hints from there makes par.
-- The search for a hint always ends, and so does digging a wild nest. That tries at most 200 drafts, and then falls back on the nest of seed 0. When the first 100,000 seeds were tried, none needed more than 35.
+The first of these is proved of the hint that the game gives. The next three are proved of the search behind it, and passing on the search's answer is only tested.
+
+- A hint's move is allowed, and leads to a win in just as many moves as the hint counts. It becomes the move that's forecast, followed by waits, and asking changes neither the day nor the plan. That a hint stays while you point elsewhere is only tested.
+- If waiting would win, the hint is to wait. If one or two more moves would, it counts the fewest that win, and never says to undo. That also holds after an undo or a reload.
+- A hint to undo goes back to the latest turn on a win that the search remembers, and isn't given while you're still on one. It remembers only the nest's own solutions and the wins behind earlier hints, so undoing fewer turns may be enough.
+- Following hints wins in no more moves than the first one counted, and from dawn that makes par. This needs the search to remember its wins. It forgets them when the nest is reloaded or opened again, and that it keeps them otherwise is neither proved nor tested.
+- A wild nest can be won at its par, which is at most 3, and in no fewer moves.
+- The search for a hint always ends, and so does digging a wild nest. Digging tries at most 200 drafts, and then falls back on wild-0's nest. When the first 100,000 wild nests were tried, none needed more than 35.
 
 ## What's checked as the page runs
 
@@ -129,7 +136,7 @@ These hold for any nest and any moves, provided that the call returns. No claim 
 - For a sample of seeds, digging a wild nest succeeds, and waiting alone doesn't win it. Three addresses still open the nests that they always have.
 - The search finds some wins of three or more moves, and a hint has the right words for each length of plan.
 
-No test listens to the sound, or times the page. Timed by hand in Chromium, the slowest nests that were found, such as wild-60671, take about 0.4 seconds to open or to give a hint.
+No test listens to the sound, or times the page. Timed by hand in Chromium, the slowest nests that were found, such as wild-60671, took about 0.4 seconds to open or to give a hint on one machine, and about 1.3 on another.
 
 ## The code
 
