@@ -33,6 +33,36 @@ pub fn move(tab: BrowserTab, from: Str, to: Str) {
   tab.click(to)
 }
 
+pub type Way = clicks | drag | two_taps | tap_and_button | keys | shortcut
+
+// Takes every step of a move but the last.
+pub fn try_out(tab: BrowserTab, way: Way, from: Str, to: Str) {
+  match way {
+    :clicks | :shortcut => {
+      tab.click(from)
+      tab.hover(to)
+    }
+    :drag => {
+      tab.hover(from)
+      tab.pointer_down()
+      tab.hover(to)
+    }
+    :two_taps | :tap_and_button => for spot in [from, to] { tab.tap(spot) }
+    :keys => for spot in [from, to] { tab.press_in(spot, "enter") }
+  }
+}
+
+pub fn confirm(tab: BrowserTab, way: Way, to: Str) {
+  match way {
+    :clicks => tab.click(to)
+    :drag => tab.pointer_up()
+    :two_taps => tab.tap(to)
+    :tap_and_button => tab.tap(css(".controls .primary"))
+    :keys => tab.press("space")
+    :shortcut => tab.press("n")
+  }
+}
+
 pub fn pass(tab: BrowserTab, turns: Int) {
   for _ in 0..turns { tab.click("Wait a turn") }
 }

@@ -1,6 +1,10 @@
 // The question that's asked before a link's plan replaces the player's own game.
-import test_tabs { BrowserTab, css, open_tab }
-import ./playing { go_to, move, pass, run_out_the_day, score, stars_won, to_come, turn, verdict }
+import test_tabs { BrowserTab, css, open_tab, wait }
+import ./commands
+import ./playing {
+  Way, confirm, edit_button, try_out, go_to, move, pass, run_out_the_day, score, stars_won, to_come,
+  turn, verdict,
+}
 
 with test_tabs
 
@@ -56,4 +60,73 @@ test "a game of only waits is replaced without a question" {
   tab.visit(queen_link)
   tab.press("n")
   expect not tab.is_visible(question) and tab.is_visible("Pip in the West porch")
+}
+
+// Takes the same steps in two browsers. One has nothing to lose, and shows what they're meant to
+// do. The other has a game of its own, which mustn't change until the player agrees.
+fn expect_to_ask_if_needed(steps: fn(BrowserTab)) {
+  (tab, free) = (link_over_own_game(), open_tab(queen_link, browser: "free"))
+  (own, linked) = (tab.stored(:local, "bookmark"), free.stored(:local, "bookmark"))
+  for one in [tab, free] { steps(one) }
+  expect tab.stored(:local, "bookmark") == own and not free.is_visible(question)
+  expect tab.is_visible(question) == (free.stored(:local, "bookmark") != linked)
+  if not tab.is_visible(question) { return }
+
+  wait(7s)
+  expect tab.is_focused("Keep my game") and tab.stored(:local, "bookmark") == own
+  tab.click("Replace it")
+  wait(7s)
+  expect tab.stored(:local, "bookmark") == free.stored(:local, "bookmark")
+  expect tab.screen() == free.screen() and tab.address() == free.address()
+}
+
+test "no control that Tab reaches replaces the player's game unasked" {
+  set_time_limit(120s)
+  stop = each(1..=26)
+  expect_to_ask_if_needed(tab => {
+    tab.focus("Dig a wild nest")
+    for _ in 0..stop { tab.press("tab") }
+    expect tab.is_focused("Copy link") == (stop == 26)
+    tab.press("enter")
+  })
+}
+
+test "no shortcut replaces the player's game unasked, with or without a hint" {
+  set_time_limit(120s)
+  (command, has_hint) = (commands.all[each(0..commands.all.size)], each(false, true))
+  expect_to_ask_if_needed(tab => {
+    if has_hint { tab.click("Hint") }
+    tab.press(command.keys)
+  })
+}
+
+test "no way of making a move replaces the player's game unasked" {
+  set_time_limit(120s)
+  way = Way.all[each(0..Way.all.size)]
+  (from, to) = each(("Bea in the Hall", "Cellar"), ("Pip in the Attic", "West porch"))
+  expect_to_ask_if_needed(tab => {
+    try_out(tab, way, from, to)
+    confirm(tab, way, to)
+  })
+}
+
+test "the question is about what's saved now, whichever tab or version of the page saved it" {
+  set_time_limit(120s)
+  queen = `{"carry":[0,2]},{"carry":[2,0]},{"carry":[1,3]},{"shift":[11,14]}`
+  cases: List<(Text, Bool)> = [
+    (`{"nest":"10","moves":[{"carry":[5,8]}]}`, true),
+    (`{"nest":"1","set_aside":{"10":["wait",{"carry":[5,8]}]}}`, true),
+    (`{"plans":{"10":["wait",{"shift":[0,1]}]}}`, true),
+    (`{"plans":{"10":[` + queen + `,{"carry":[5,8]}]}}`, true),
+    (`{"plans":{"10":[{"carry":[0,2]}]}}`, true),
+    (`{"nest":"10","moves":[` + queen + "]}", false),
+    (`{"nest":"10","moves":["wait"],"plans":{"9":[{"carry":[5,6]}]}}`, false),
+    (`{"nest":"10","moves":[{"carry":[55,8]}]}`, false),
+  ]
+  (saved, has_moves_to_lose) = cases[each(0..8)]
+  tab = open_tab(queen_link)
+  tab.store(:local, "bookmark", saved, is_heard: each(true, false))
+  tab.press("n")
+  expect tab.is_visible(question) == has_moves_to_lose
+  expect (tab.stored(:local, "bookmark") == saved) == has_moves_to_lose
 }

@@ -4,8 +4,8 @@ import random
 import test_tabs { BrowserTab, css, open_tab, wait }
 import ./brood
 import ./playing {
-  all_spots, forecast_heat, lanes, present_heat, prompt, run_out_the_day, sample_nests, target,
-  targets, turn, verdict,
+  Way, all_spots, confirm, forecast_heat, lanes, present_heat, prompt, run_out_the_day, sample_nests, target,
+  targets, try_out, turn, verdict,
 }
 import ./puzzles/catalog { PuzzleId }
 import ./rules/day { Day }
@@ -13,36 +13,6 @@ import ./rules/nest { Move, Nest }
 import ./spots { Spot, allowed_move }
 
 with test_tabs
-
-type Way = clicks | drag | two_taps | tap_and_button | keys | shortcut
-
-// Takes every step of a move but the last.
-fn try_out(tab: BrowserTab, way: Way, from: Str, to: Str) {
-  match way {
-    :clicks | :shortcut => {
-      tab.click(from)
-      tab.hover(to)
-    }
-    :drag => {
-      tab.hover(from)
-      tab.pointer_down()
-      tab.hover(to)
-    }
-    :two_taps | :tap_and_button => for spot in [from, to] { tab.tap(spot) }
-    :keys => for spot in [from, to] { tab.press_in(spot, "enter") }
-  }
-}
-
-fn confirm(tab: BrowserTab, way: Way, to: Str) {
-  match way {
-    :clicks => tab.click(to)
-    :drag => tab.pointer_up()
-    :two_taps => tab.tap(to)
-    :tap_and_button => tab.tap(css(".controls .primary"))
-    :keys => tab.press("space")
-    :shortcut => tab.press("n")
-  }
-}
 
 fn expect_to_show(tab: BrowserTab, nest: Nest) {
   expect turn(tab) == nest.turn and present_heat(tab) == nest.heat.map(it => Int(it))
