@@ -38,7 +38,8 @@ A plan can be sent as a **link**.
 - "Copy link" copies the nest's full address with the plan at its end: every move on its turn, whether played, blocked or still to come, and nothing that's only hinted or pointed at. It's disabled while the plan has no moves, and pressing it changes nothing in the game. If the browser refuses to copy, a dialog shows the link, already selected.
 - A link opens its nest at dawn, with all of its moves to come.
 - If its plan is cut short, can't be read, or names a larva, chamber or tunnel that the nest lacks, none of it is used. The nest opens as its plain address would, and says so. The same goes for a link that names no nest.
-- Just looking at a link never costs you a game. If you have one in that nest, the link's plan replaces it only when you play a turn, go to one, edit or restart. If you have none, the plan is saved at once.
+- Just looking at a link never costs you a game. If you have one in that nest, the link's plan replaces it only when you play a turn, go to another one, edit or restart. If you have none, the plan is saved at once.
+- If the plan that's saved at that moment has a move, and isn't the link's, you're asked first. "Replace it" does what you chose, just as it was forecast. "Keep my game" opens yours at the nest's plain address, and Back finds the link again. Escape empties your hand, and leaves the link's plan at dawn and your game saved.
 - The first such change also takes the plan off the address, so a reload brings back your game as you left it.
 
 The brief left these open:
@@ -51,7 +52,7 @@ The brief left these open:
 - Ground is measured against the brood's average, up to the first hatching. Growth past 24 doesn't count. Each larva's sentence tells of its greatest gain and its greatest loss, in the order that they happened. Of two that tie, it tells of the earlier.
 - The browser keeps your best result and your latest game for each nest, so a nest opens with the plan and the coming turn that you left. A game that was saved with no plan, or with one that doesn't fit it, opens with nothing to come. Two tabs in one nest share one saved game, and the last to change it is kept. Records that can't be read count as empty.
 - A dot in a chart has its larva's color, and its shape tells its chamber's warmth. Dots that coincide are fanned out sideways, or on the last turn go beside their names.
-- Undo, Remove and Restart don't ask first, and there's no redo.
+- In your own game, Undo, Remove and Restart don't ask first, and there's no redo.
 - The guard against double presses is on, so a finger's tap is ignored if it comes at once where a drag of the mouse has just ended.
 
 ## What's proved

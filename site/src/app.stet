@@ -8,6 +8,7 @@ import ./panel/forecast { Forecast, Legend }
 import ./panel/help { Help }
 import ./panel/moves { MovesToCome }
 import ./panel/nests { Heading, NestLinks }
+import ./panel/question { Question }
 import ./panel/sharing { BrowserCopier, Copier, RefusedLink }
 import ./progress
 import ./results/results { Results }
@@ -44,6 +45,7 @@ view Page() {
       }
     </div>
     <RefusedLink/>
+    <Question/>
     <toasts.ToastList/>
     <tooltips.Tooltips/>
   </main>

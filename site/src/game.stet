@@ -72,18 +72,40 @@ pub fn Game.new(id: PuzzleId, moves: [Move], planned: [Move]) -> Game {
   claim if planned.is_empty() { not result.plan.has_moves_after(result.day.turn()) }
 
   puzzle = id.puzzle()
-  day = Day(puzzle.dawn).followed_by(moves) else Day(puzzle.dawn)
-  saved = Plan(planned)
-  plan = if saved.fits(day) { saved } else { Plan(day.moves) }
-  prove every left: Game {
-    if left.puzzle.dawn == puzzle.dawn and left.day.moves == moves { left.day == day }
-  } by {
-    if left.puzzle.dawn == puzzle.dawn and left.day.moves == moves {
-      same_moves_same_day(left.day, day)
+  (day, plan) = restore(puzzle.dawn, moves, planned)
+  Game { id, adviser: Adviser(puzzle), puzzle, day, plan }
+}
+
+fn restore(dawn: Nest, moves: [Move], planned: [Move]) -> (Day, Plan) {
+  claim every left: Game {
+    if left.puzzle.dawn == dawn and left.day.moves == moves and left.plan.moves == planned {
+      result.1 == left.plan
     }
   }
 
-  Game { id, adviser: Adviser(puzzle), puzzle, day, plan }
+  day = Day(dawn).followed_by(moves) else Day(dawn)
+  prove every turn in 0..day.turn() { dawn.knows(day.moves[turn]) }
+  saved = Plan(planned)
+  plan = if saved.fits(day) { saved } else { Plan(day.moves) }
+  prove every left: Game {
+    if left.puzzle.dawn == dawn and left.day.moves == moves { left.day == day }
+  } by {
+    if left.puzzle.dawn == dawn and left.day.moves == moves { same_moves_same_day(left.day, day) }
+  }
+
+  (day, plan)
+}
+
+// Whether the player would lose moves, if this game replaced the one that's saved as these.
+pub fn Game.would_cost(self, moves: [Move], planned: [Move]) -> Bool {
+  claim every own: Game {
+    if own.puzzle.dawn == @puzzle.dawn and own.day.moves == moves and own.plan.moves == planned {
+      result == (own.plan != @plan and (any move in own.plan.moves { move != :wait }))
+    }
+  }
+
+  (_, saved) = restore(@puzzle.dawn, moves, planned)
+  saved.has_moves_after(0) and saved != @plan
 }
 
 // This nest at dawn, with a link's plan to come, or none if any of that plan can't be used.

@@ -14,6 +14,11 @@ pub fn saved_game(id: PuzzleId) -> Game {
   Game(id, @bookmark.value.moves_in(id), @bookmark.value.plan_in(id))
 }
 
+pub fn would_cost_moves(game: Game) -> Bool {
+  @bookmark.read_again()
+  game.would_cost(@bookmark.value.moves_in(game.id), @bookmark.value.plan_in(game.id))
+}
+
 pub fn keep_place(game: Game) {
   @bookmark.change(it => it.keep(game.id, game.day.moves, game.plan.moves))
 }

@@ -2,8 +2,8 @@
 import test_tabs { BrowserTab, css, open_tab, wait }
 import ./commands
 import ./playing {
-  Way, confirm, edit_button, try_out, go_to, move, pass, run_out_the_day, score, stars_won, to_come,
-  turn, verdict,
+  Way, confirm, edit_button, try_out, go_to, move, pass, premise, run_out_the_day, score, stars_won,
+  to_come, turn, verdict,
 }
 
 with test_tabs
@@ -67,7 +67,11 @@ test "a game of only waits is replaced without a question" {
 fn expect_to_ask_if_needed(steps: fn(BrowserTab)) {
   (tab, free) = (link_over_own_game(), open_tab(queen_link, browser: "free"))
   (own, linked) = (tab.stored(:local, "bookmark"), free.stored(:local, "bookmark"))
-  for one in [tab, free] { steps(one) }
+  for one in [tab, free] {
+    one.set_frame_rate(4)
+    steps(one)
+  }
+
   expect tab.stored(:local, "bookmark") == own and not free.is_visible(question)
   expect tab.is_visible(question) == (free.stored(:local, "bookmark") != linked)
   if not tab.is_visible(question) { return }
@@ -82,11 +86,11 @@ fn expect_to_ask_if_needed(steps: fn(BrowserTab)) {
 
 test "no control that Tab reaches replaces the player's game unasked" {
   set_time_limit(120s)
-  stop = each(1..=26)
+  stop = each(1..=24)
   expect_to_ask_if_needed(tab => {
     tab.focus("Dig a wild nest")
     for _ in 0..stop { tab.press("tab") }
-    expect tab.is_focused("Copy link") == (stop == 26)
+    expect tab.is_focused("Copy link") == (stop == 24)
     tab.press("enter")
   })
 }
@@ -129,4 +133,51 @@ test "the question is about what's saved now, whichever tab or version of the pa
   tab.press("n")
   expect tab.is_visible(question) == has_moves_to_lose
   expect (tab.stored(:local, "bookmark") == saved) == has_moves_to_lose
+}
+
+test "the chosen move's forecast stays behind the question, and Escape puts it back" {
+  tab = link_over_own_game()
+  move(tab, "Bea in the Hall", "Cellar")
+  tab.hover("Replace it")
+  expect premise(tab) == "If you carry Bea to the Cellar, then follow the plan"
+  tab.press("escape")
+  expect premise(tab) == "If you follow the plan" and tab.count(css(".target.open")) == 0
+}
+
+test "a move that N makes in the middle of a drag is still made after the drag has ended" {
+  tab = link_over_own_game()
+  try_out(tab, :drag, "Bea in the Hall", "Cellar")
+  tab.press("n")
+  tab.pointer_up()
+  tab.click("Replace it")
+  expect tab.is_visible("Bea in the Cellar") and to_come(tab).size == 3
+}
+
+test "the focus stays with an edited move, whatever the answer" {
+  tab = link_over_own_game()
+  tab.press_in(edit_button(2, "Earlier"), "enter")
+  tab.press("escape")
+  expect tab.is_focused(edit_button(2, "Earlier"))
+  tab.press("enter")
+  tab.press_in("Replace it", "enter")
+  expect tab.is_focused(css("#planned-0")) and to_come(tab)[0] == "Turn 1 Carry Bea to the Attic"
+}
+
+test "pressing Enter over and over on Restart keeps the player's game, and Back finds the link" {
+  tab = link_over_own_game()
+  tab.focus("Restart")
+  for _ in 0..4 { tab.press("enter") }
+  expect tab.address() == "/?nest=10" and tab.is_visible("Una in the Cellar")
+  tab.back()
+  expect tab.address() == queen_link and to_come(tab).size == 4
+}
+
+test "the question goes if the player leaves the link" {
+  tab = link_over_own_game()
+  tab.click("Nest 9")
+  tab.back()
+  tab.press("n")
+  expect tab.is_visible(question)
+  tab.forward()
+  expect not tab.is_visible(question) and tab.texts(css("h2")) == ["The Citadel"]
 }

@@ -16,9 +16,20 @@ var game = Game(catalog.first, [], [])
 // The address that this game belongs to.
 var address = ""
 
+// Whether the game is a link's, which hasn't yet been allowed to replace the player's own.
+var is_linked = false
+
+pub type Change = play_turn | run_day | go_to(Size) | restart | edit_plan(Size, Edit)
+
+// A change that's waiting for the player's answer, and the game as it was when they chose it.
+data Question { change: Change, game: Game }
+
+var question: Question? = none
+
 // An answer to the last thing that the player did, which is shown in place of the usual prompt.
 pub var remark: Text? = none
 
+pub live is_asking = @question is not none
 pub live id = @game.id
 pub live puzzle = @game.puzzle
 pub live day = @game.day
@@ -69,6 +80,8 @@ fn open(wanted: PuzzleId) {
   step_in()
   nurse.dismiss()
   @game = progress.saved_game(wanted)
+  @is_linked = false
+  @question = none
 }
 
 fn take_up(code: Str) {
@@ -77,6 +90,7 @@ fn take_up(code: Str) {
   // Looking at a link mustn't cost the player a game of their own.
   if @day.turn() == 0 and not @has_moves_to_come { progress.keep_place(linked) }
   @game = linked
+  @is_linked = true
   @remark = "This plan came from a link."
 }
 
@@ -86,8 +100,43 @@ fn reject_link() {
   if @now.is_over() { toasts.show(message, duration: 10s) } else { @remark = message }
 }
 
+// Every change to a link's game begins here. Returns true if it has to wait for an answer.
+fn asks_first(change: Change) -> Bool {
+  if @is_linked and progress.would_cost_moves(@game) {
+    @question = Question { change, game: @game }
+    return true
+  }
+
+  @is_linked = false
+  false
+}
+
+// Makes the change that was asked about, and returns it.
+pub fn replace_own_game() -> Change? {
+  asked = try @question.take()
+  @game = asked.game
+  @is_linked = false
+  match asked.change {
+    :play_turn => play_turn()
+    :run_day => run_day()
+    :go_to(turn) => go_to(turn)
+    :restart => restart()
+    :edit_plan(turn, change) => edit_plan(turn, change)
+  }
+
+  asked.change
+}
+
+pub fn keep_own_game() { router.push("?nest={@id.slug()}") }
+
+pub fn close_question() {
+  @question = none
+  put_down()
+}
+
 // Once the game has changed, a reload has to bring it back, and not the link that it began with.
 fn keep_place() {
+  if @is_linked { panic("a link's game was changed without asking first") }
   progress.keep_place(@game)
   if router.query("plan") is not none { show_plain_address() }
 }
@@ -107,9 +156,13 @@ pub fn can_drop(spot: Spot) -> Bool { @game.can_drop(spot) }
 
 pub fn aim_at(spot: Spot) { @game.aim_at(spot) }
 
-pub fn aim_away(spot: Spot) { @game.aim_away(spot) }
+// The question takes the pointer off its spot, but the forecast should still be the chosen move's.
+pub fn aim_away(spot: Spot) {
+  if not @is_asking { @game.aim_away(spot) }
+}
 
 pub fn choose(spot: Spot) {
+  if @aim == spot and asks_first(:play_turn) { return }
   response = @game.choose(spot)
   if response == :refused {
     @remark = words.objection(@now, @held, spot)
@@ -131,6 +184,7 @@ pub fn put_down() {
 }
 
 pub fn play_turn() {
+  if asks_first(:play_turn) { return }
   step_in()
   if @game.play_turn() { finish_turn() }
 }
@@ -144,6 +198,8 @@ fn finish_turn() {
 }
 
 pub fn go_to(turn: Size) {
+  if @is_linked and turn == @day.turn() + 1 { return put_down() }
+  if asks_first(:go_to(turn)) { return }
   @game.go_to(turn)
   finish_jump()
 }
@@ -155,6 +211,7 @@ pub fn undo() {
 }
 
 pub fn restart() {
+  if asks_first(:restart) { return }
   @game.restart()
   finish_jump()
 }
@@ -170,6 +227,7 @@ pub fn blocked(turn: Size) -> Refusal? { @game.blocked(turn) }
 pub fn can_edit(turn: Size, change: Edit) -> Bool { @game.can_edit(turn, change) }
 
 pub fn edit_plan(turn: Size, change: Edit) {
+  if asks_first(:edit_plan(turn, change)) { return }
   step_in()
   @game.edit_plan(turn, change)
   keep_place()
@@ -179,6 +237,7 @@ pub fn edit_plan(turn: Size, change: Edit) {
 pub action run_day() {
   skip if running
 
+  if asks_first(:run_day) { return }
   @remark = none
   while @game.play_turn() {
     finish_turn()

@@ -61,7 +61,8 @@ pub view Help(on.close) {
     <p>
       <b>"Send it to a friend. "</b>
       "Copy link copies this nest's address with your whole plan. It opens at dawn, with all of your "
-      "moves to come."
+      "moves to come. If you open a link where you have other moves of your own, you're asked before "
+      "it replaces them."
     </p>
     <shortcuts.Sheet commands={commands.all} class="wide-only"/>
     <footer><button class="primary" on.click={on.close()}>"Back to the nest"</button></footer>

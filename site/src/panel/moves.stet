@@ -20,15 +20,18 @@ pub view MovesToCome() {
   </section>
 }
 
+// The focus stays with an edited move, on its row if the button can't be pressed again.
+pub fn follow_edit(turn: Size, change: Edit) {
+  to = change.destination(turn) else return Window.focus("to-come")
+  Window.focus(
+    if session.can_edit(to, change) { "edit-{change.name}-{to}" } else { "planned-{to}" }
+  )
+}
+
 view Row(turn: Size) {
-  // The focus stays with the move, on its row if the button can't be pressed again.
   fn press(change: Edit) {
-    destination = change.destination(turn)
     session.edit_plan(turn, change)
-    to = destination else return Window.focus("to-come")
-    Window.focus(
-      if session.can_edit(to, change) { "edit-{change.name}-{to}" } else { "planned-{to}" }
-    )
+    if not session.is_asking { follow_edit(turn, change) }
   }
 
   move = session.plan.moves[turn]

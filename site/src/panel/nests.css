@@ -1,5 +1,5 @@
 header { display: grid; grid-template-columns: 1fr auto; gap: 0.5rem; align-items: baseline; }
-h2 { margin: 0; font: 700 1.2rem var(--font-heading); }
+h2 { margin: 0; outline: none; font: 700 1.2rem var(--font-heading); }
 .lesson { margin: -0.3rem 0 0; color: var(--muted-foreground); font-size: 0.82rem; line-height: 1.25; }
 .score { color: var(--primary-text); font-size: 0.85rem; }
 

@@ -9,7 +9,7 @@ import ../session
 
 pub view Heading() {
   <header>
-    <h2>{session.puzzle.title}</h2>
+    <h2 id="nest-title" tabindex="-1">{session.puzzle.title}</h2>
     <span class="score">
       "{count_moves(session.day.moves).with_noun("move", "moves")} · par {session.puzzle.par()}"
     </span>
