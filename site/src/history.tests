@@ -1,6 +1,7 @@
 // What Back and Forward show.
-import test_tabs { BrowserTab, css, open_tab }
-import ./playing { move, pass, score, turn, verdict }
+import random
+import test_tabs { BrowserTab, css, open_tab, wait }
+import ./playing { move, pass, queen_link, score, turn, verdict }
 
 with test_tabs
 
@@ -23,4 +24,62 @@ test "Back and Forward show the moves that were made since the page was left" {
   pass(tab, 1)
   tab.forward()
   expect turn(tab) == 4 and score(tab) == "3 moves · par 4"
+}
+
+type Pastime = nothing | hold_a_larva | hint | run_the_day | make_a_move | win
+
+// Leaves the page in the middle of something. It may be waiting for an answer about a link.
+fn pass_the_time(tab: BrowserTab, pastime: Pastime) {
+  if tab.is_visible(css(".outcome")) { tab.click("Restart") }
+  match pastime {
+    :nothing => {}
+    :hold_a_larva => tab.click(css(".target[aria-label^=Pip]"))
+    :hint => tab.press("h")
+    :run_the_day => tab.click("Let the day run")
+    :make_a_move => for key in ["h", "n"] { tab.press(key) }
+    :win => for _ in 0..8 {
+      for key in ["h", "n"] { tab.press(key) }
+    }
+  }
+}
+
+test "whatever was going on, Back and Forward show what a reload would, and save nothing" {
+  set_time_limit(300s)
+  seed = each(0..3)
+  var dice = random.new(seed), pastimes = Pastime.all.map(it => it)
+  dice.shuffle(edit pastimes)
+
+  // The history has four entries. Two belong to one page, and the others were typed in.
+  tab = open_in_chromium("/?nest=10")
+  move(tab, "Pip in the Attic", "West porch")
+  var addresses: List<Text> = ["/", queen_link, "/?nest=10&plan=c0.2"]
+  tab.visit(addresses.remove(seed))
+  tab.click("Nest 1")
+  tab.visit(addresses[dice.below(2)])
+  for step, pastime in pastimes {
+    pass_the_time(tab, pastime)
+    if step < 3 { tab.back() } else { tab.forward() }
+    saved = tab.stored(:local, "bookmark")
+    wait(2s)
+    expect tab.stored(:local, "bookmark") == saved
+
+    reloaded = open_tab(tab.address())
+    expect tab.texts(css(".panel, dialog")) == reloaded.texts(css(".panel, dialog"))
+    expect tab.count(css(".earned")) == reloaded.count(css(".earned"))
+    reloaded.close()
+  }
+}
+
+test "a page that was left with its day running, or a question open, replaces nothing on Back" {
+  tab = open_in_chromium("/?nest=10")
+  move(tab, "Una in the Nursery", "Cellar")
+  tab.visit(each("/?nest=10", queen_link))
+  tab.click("Let the day run")
+  tab.visit("/")
+  tab.click("Restart")
+  move(tab, "Pip in the Attic", "West porch")
+  saved = tab.stored(:local, "bookmark")
+  tab.back()
+  wait(2s)
+  expect tab.stored(:local, "bookmark") == saved and tab.count(css("dialog")) == 0
 }

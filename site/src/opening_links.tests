@@ -1,13 +1,12 @@
 // What a link with a plan does when it's opened.
 import test_tabs { css, open_tab, wait }
 import ./playing {
-  blocked, edit_button, go_to, move, pass, prompt, run_out_the_day, score, stars_won, to_come, turn,
+  blocked, edit_button, go_to, move, pass, prompt, queen_link, run_out_the_day, score, stars_won, to_come, turn,
   verdict,
 }
 
 with test_tabs
 
-const queen_link = "/?nest=10&plan=c0.2-c2.0-c1.3-s11.14-w-w-w-w-w-w-w-w-end"
 const welcome = "This plan came from a link."
 const apology = "That link's plan couldn't be read."
 

@@ -7,6 +7,8 @@ import ./spots { Spot, ends_of }
 pub const sample_nests: List<PuzzleId> =
   List.filled_by(10, index => PuzzleId.level(index + 1)) + [:wild(1), :wild(77), :wild(99_999)]
 
+pub const queen_link = "/?nest=10&plan=c0.2-c2.0-c1.3-s11.14-w-w-w-w-w-w-w-w-end"
+
 pub fn residents(tab: BrowserTab) -> List<Text> { tab.texts(css(".resident")) }
 
 pub fn thermometers(tab: BrowserTab) -> List<Text> { tab.texts(css(".chamber .thermometer")) }

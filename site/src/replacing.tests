@@ -2,13 +2,12 @@
 import test_tabs { BrowserTab, css, open_tab, wait }
 import ./commands
 import ./playing {
-  Way, confirm, edit_button, try_out, go_to, move, pass, premise, run_out_the_day, score, stars_won,
+  Way, confirm, edit_button, try_out, go_to, move, pass, premise, queen_link, run_out_the_day, score, stars_won,
   to_come, turn, verdict,
 }
 
 with test_tabs
 
-const queen_link = "/?nest=10&plan=c0.2-c2.0-c1.3-s11.14-w-w-w-w-w-w-w-w-end"
 const question = "Replace your own game in this nest?"
 
 fn link_over_own_game() -> BrowserTab {
