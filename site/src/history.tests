@@ -83,3 +83,13 @@ test "a page that was left with its day running, or a question open, replaces no
   wait(2s)
   expect tab.stored(:local, "bookmark") == saved and tab.count(css("dialog")) == 0
 }
+
+test "Back keeps the moves that a full storage couldn't" {
+  tab = open_in_chromium("/?nest=10")
+  move(tab, "Pip in the Attic", "West porch")
+  tab.set_storage_full(true)
+  move(tab, "Bea in the Hall", "Attic")
+  tab.visit("/?nest=3")
+  tab.back()
+  expect score(tab) == "2 moves · par 4"
+}

@@ -8,6 +8,12 @@ import ./records { Records }
 live bookmark = storage.slot("bookmark", Bookmark())
 live records = storage.slot("records", Records())
 
+// A page doesn't hear of what's saved while the browser has put it aside.
+pub fn catch_up() {
+  @bookmark.read_again()
+  @records.read_again()
+}
+
 pub fn last_played() -> PuzzleId? { @bookmark.value.last_played() }
 
 pub fn saved_game(id: PuzzleId) -> Game {
@@ -15,7 +21,7 @@ pub fn saved_game(id: PuzzleId) -> Game {
 }
 
 pub fn would_cost_moves(game: Game) -> Bool {
-  @bookmark.read_again()
+  catch_up()
   game.would_cost(@bookmark.value.moves_in(game.id), @bookmark.value.plan_in(game.id))
 }
 

@@ -1,4 +1,5 @@
 // The game that's being played, and what the page does around each change to it.
+import browser
 import router
 import widgets/toasts
 import ./game { Game }
@@ -55,7 +56,26 @@ tested claim if run_day.running { @held is none }
 task follow_address {
   restart on router.url
 
-  if router.url == @address { return }
+  if router.url != @address { open_address() }
+}
+
+// A browser may keep a page that has been left, and bring it back as it was for Back or Forward.
+// Its game may be out of date by then.
+task follow_history {
+  window.on_pagehide(_ => run_day.stop())
+  window.on_pageshow(event => if event.persisted { open_address() })
+}
+
+// A browser has no lock on its storage, so another tab can save over a win. This puts it back.
+task defend_win {
+  run while @day.is_won()
+  restart on @id, progress.best(@id)
+
+  progress.record_win(@game)
+}
+
+fn open_address() {
+  progress.catch_up()
   @address = router.url
   code = router.query("plan")
   if catalog.parse(router.query("nest") else "") is some(wanted) {
@@ -66,14 +86,6 @@ task follow_address {
     show_plain_address()
     if code is not none { reject_link() }
   }
-}
-
-// A browser has no lock on its storage, so another tab can save over a win. This puts it back.
-task defend_win {
-  run while @day.is_won()
-  restart on @id, progress.best(@id)
-
-  progress.record_win(@game)
 }
 
 fn open(wanted: PuzzleId) {
