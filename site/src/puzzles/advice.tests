@@ -1,5 +1,7 @@
 import test_tabs { css, open_tab }
-import ../playing { follow_hints, move, pass, prompt, stars_won, turn }
+import ../playing {
+  follow_hints, go_to, move, pass, prompt, run_out_the_day, score, stars_won, turn,
+}
 import ./campaign { levels }
 
 test "after a stray first move, following the hints still wins" {
@@ -45,6 +47,54 @@ test "when no win is found, the hint says how far to go back" with test_tabs {
   pass(tab, 3)
   tab.click("Hint")
   expect prompt(tab) == "The nurses can't see a way from here. They know one if you undo 4 turns."
+}
+
+const no_way = "The nurses can't see a way from here. They know one if you undo"
+
+test "a hint to undo keeps a good move that isn't in the nest's own solution" with test_tabs {
+  tab = open_tab("/?nest=6")
+  go_to(tab, 6)
+  move(tab, "Plug in the top door", "The east door")
+  pass(tab, 1)
+  tab.click("Hint")
+  expect prompt(tab) == "{no_way} 1 turn."
+  for button in ["Undo", "Hint"] { tab.click(button) }
+  expect prompt(tab) == "Plug the west door, and then let the day run."
+  run_out_the_day(tab)
+  expect stars_won(tab) == "3 of 3 stars"
+}
+
+test "a hint to undo keeps the waits after which two moves still win" with test_tabs {
+  tab = open_tab("/?nest=3")
+  go_to(tab, 7)
+  tab.click("Hint")
+  expect prompt(tab) == "{no_way} 1 turn."
+}
+
+test "a hint to undo goes back as many turns as it takes" with test_tabs {
+  tab = open_tab("/?nest=2")
+  go_to(tab, 2)
+  move(tab, "Moss in the Hall", "Nursery")
+  go_to(tab, 5)
+  move(tab, "Pip in the Attic", "West porch")
+  go_to(tab, 9)
+  tab.click("Hint")
+  expect prompt(tab) == "{no_way} 3 turns."
+  for key in ["u", "u", "u", "h"] { tab.press(key) }
+  expect prompt(tab) == "Carry Pip to the Attic, and then let the day run."
+}
+
+test "a hint's win of four moves is remembered for the hints that follow" with test_tabs {
+  tab = open_tab("/?nest=wild-5")
+  pass(tab, 1)
+  move(tab, css(".target[aria-label^=Odo]"), "Cellar")
+  tab.click("Hint")
+  expect prompt(tab)
+    == "Carry Odo to the West porch. The nurses know a way with 3 more moves after that."
+  for key in ["n", "h"] { tab.press(key) }
+  expect prompt(tab) == "Carry Pip to the Cellar. You'll need 2 more moves after that."
+  follow_hints(tab)
+  expect tab.is_visible(css(".outcome.won")) and score(tab) == "5 moves · par 3"
 }
 
 test "once the brood is lined up, a hint asks for no more moves" with test_tabs {
