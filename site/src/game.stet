@@ -372,6 +372,7 @@ pub fn Game.edit_plan(edit self, turn: Size, change: Edit) {
 pub fn Game.hint(edit self) -> Advice {
   require not @day.now().is_over()
   claim identical(@day, old @day) and @adviser.knows_a_win_by(result, @day)
+  claim result.spares_short_wins(@day)
   claim if result is :play(move, _) {
     @is_on_hint() and @planned() == move and goes_on_with(@day, move, @forecast())
   } else {

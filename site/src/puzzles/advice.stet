@@ -39,6 +39,19 @@ pub spec fn Advice.counts_at_most(self, moves: Int) -> Bool {
   self is :play(move, more) and (if move == :wait { more } else { more + 1 }) <= moves
 }
 
+// Whether the advice keeps every turn of `day` that a win within two more moves would.
+pub spec fn Advice.spares_short_wins(self, day: Day) -> Bool {
+  if self is :go_back(turn) {
+    every win: Day {
+      every kept in turn + 1..=day.turn() {
+        if win.is_won() and win.begins_like(day, kept) { win.moves_after(kept) > 2 }
+      }
+    }
+  } else {
+    true
+  }
+}
+
 pub spec fn Adviser.knows_a_win_by(self, advice: Advice, day: Day) -> Bool {
   any win in @wins { win.is_won() and advice.leads_to(day, win) }
 }
@@ -77,6 +90,9 @@ pub fn Adviser.advise(edit self, day: Day) -> Advice {
   claim if result is :go_back(turn) {
     every win in @wins { not win.begins_like(day, turn + 1) }
   }
+
+  // Nor past any turn from which two more moves would win, whether that win was known or not.
+  claim result.spares_short_wins(day)
 
   // Even on the way to a known win, there may be a shorter one.
   if solve(day) is some(found) and not @wins.has(found) { @wins.push(found) }

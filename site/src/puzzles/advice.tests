@@ -1,7 +1,9 @@
+import random
 import test_tabs { css, open_tab }
 import ../playing {
   follow_hints, go_to, move, pass, prompt, run_out_the_day, score, stars_won, turn,
 }
+import ../rules/samples { can_win, played_at_random }
 import ./campaign { levels }
 
 test "after a stray first move, following the hints still wins" {
@@ -18,6 +20,26 @@ test "after a stray first move, following the hints still wins" {
   }
 
   expect day.is_won()
+}
+
+test "a hint to undo stops at the latest turn with a win in two moves, or on a known win" {
+  set_time_limit(120s)
+  seed = each(0..20)
+  level = levels[seed % 10]
+  var day = played_at_random(Day(level.dawn), seed), adviser = Adviser(level)
+  day.rewind(3 + random.new(seed).below(day.turn() - 3))
+  :go_back(kept) = adviser.advise(day) else return
+
+  // The nest's own solution is all that a new adviser knows.
+  var expected = day.turn() - 1
+  while day.moves[..expected] != (level.solution + List.filled(12, Move.wait))[..expected] {
+    if not day.nests[expected].any_hatched() and can_win(day.nests[expected], 2) { break }
+    expected -= 1
+  }
+
+  expect kept == expected
+  day.rewind(kept)
+  expect adviser.advise(day) is :play(_, _)
 }
 
 test "the search finds a win by itself, even one that takes three or four moves" {
