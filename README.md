@@ -48,6 +48,7 @@ The brief left these open:
 - A win within par earns three stars, and one within two more moves earns two. Par is the fewest moves that win from dawn, which in a wild nest is 1, 2 or 3. Stars aren't saved, so an old win's go by that par too.
 - An address always opens the same nest, even an easy one, and a saved game opens at the same position.
 - Whenever at most two more moves would win, on any turns, a hint follows a win with the fewest. A win that needs three or more may be missed, or forgotten when the nest is reloaded or opened again. So a hint to undo means only that there's no win in two.
+- A hint to undo goes back to the latest turn from which at most two more moves would win, or that's on a longer win that the nurses know, whichever is later.
 - A hint says "You'll need" if its plan has three moves or fewer, counting the one that it sets up. A longer plan needn't be the shortest, so its hint says "The nurses know a way with N more moves after that."
 - Ground is measured against the brood's average, up to the first hatching. Growth past 24 doesn't count. Each larva's sentence tells of its greatest gain and its greatest loss, in the order that they happened. Of two that tie, it tells of the earlier.
 - The browser keeps your best result and your latest game for each nest, so a nest opens with the plan and the coming turn that you left. A game that was saved with no plan, or with one that doesn't fit it, opens with nothing to come. Back and Forward show the game that a reload of that address would. Two tabs in one nest share one saved game, and the last to change it is kept. Records that can't be read count as empty.

@@ -1,8 +1,8 @@
 // What a link with a plan does when it's opened.
 import test_tabs { css, open_tab, wait }
 import ./playing {
-  blocked, edit_button, go_to, move, pass, prompt, queen_link, run_out_the_day, score, stars_won, to_come, turn,
-  verdict,
+  blocked, edit_button, go_to, move, pass, prompt, queen_link, run_out_the_day, score, stars_won,
+  to_come, turn, verdict,
 }
 
 with test_tabs

@@ -2,8 +2,8 @@
 import test_tabs { BrowserTab, css, open_tab, wait }
 import ./commands
 import ./playing {
-  Way, confirm, edit_button, try_out, go_to, move, pass, premise, queen_link, run_out_the_day, score, stars_won,
-  to_come, turn, verdict,
+  Way, confirm, edit_button, try_out, go_to, move, pass, premise, queen_link, run_out_the_day,
+  score, stars_won, to_come, turn, verdict,
 }
 
 with test_tabs

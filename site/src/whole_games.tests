@@ -4,8 +4,8 @@ import random
 import test_tabs { BrowserTab, css, open_tab, wait }
 import ./brood
 import ./playing {
-  Way, all_spots, confirm, forecast_heat, lanes, present_heat, prompt, run_out_the_day, sample_nests, target,
-  targets, try_out, turn, verdict,
+  Way, all_spots, confirm, forecast_heat, lanes, present_heat, prompt, run_out_the_day,
+  sample_nests, target, targets, try_out, turn, verdict,
 }
 import ./puzzles/catalog { PuzzleId }
 import ./rules/day { Day }

@@ -56,7 +56,8 @@ pub view Help(on.close) {
     <p>
       <b>"Hints ignore the plan. "</b>
       "Playing one, or letting the day run on it, drops your moves to come. Escape, or any other "
-      "choice, dismisses it and keeps them."
+      "choice, dismisses it and keeps them. A hint to undo never goes back past a turn from which "
+      "two more moves would win."
     </p>
     <p>
       <b>"Send it to a friend. "</b>

@@ -2,7 +2,7 @@
 import ../rules/day { Day, count_moves, same_moves_same_nest, wins_go_on_from_here }
 import ../rules/nest { Move, Nest }
 import ./puzzle { Puzzle }
-import ./solver { solve }
+import ./solver { short_win, solve }
 
 pub type Advice = play(move: Move, moves_after: Size) | go_back(turn: Size)
 
@@ -39,14 +39,17 @@ pub spec fn Advice.counts_at_most(self, moves: Int) -> Bool {
   self is :play(move, more) and (if move == :wait { more } else { more + 1 }) <= moves
 }
 
+// Whether at most two more moves would win, after the first `kept` turns of this day.
+spec fn can_win_in_two(day: Day, kept: Size) -> Bool {
+  any win: Day {
+    win.is_won() and win.begins_like(day, kept) and win.moves_after(kept) <= 2
+  }
+}
+
 // Whether the advice keeps every turn of `day` that a win within two more moves would.
 pub spec fn Advice.spares_short_wins(self, day: Day) -> Bool {
   if self is :go_back(turn) {
-    every win: Day {
-      every kept in turn + 1..=day.turn() {
-        if win.is_won() and win.begins_like(day, kept) { win.moves_after(kept) > 2 }
-      }
-    }
+    every kept in turn + 1..=day.turn() { not can_win_in_two(day, kept) }
   } else {
     true
   }
@@ -97,7 +100,32 @@ pub fn Adviser.advise(edit self, day: Day) -> Advice {
   // Even on the way to a known win, there may be a shorter one.
   if solve(day) is some(found) and not @wins.has(found) { @wins.push(found) }
   if shortest_from(day, @wins) is some(win) { return next_step(win, day) }
-  :go_back(@wins.map(win => turns_in_common(win, day)).max() else 0)
+  :go_back(@find_way_back(day))
+}
+
+// The latest earlier turn that's on a known win, or from which two more moves would win.
+fn Adviser.find_way_back(edit self, day: Day) -> Size {
+  proved require day.nests[0] == @dawn and not can_win_in_two(day, day.turn())
+  proved require every win in @wins { not win.begins_like(day, day.turn()) }
+  claim @dawn == old @dawn and @wins[..(old @wins).size] == old @wins
+  claim @knows_a_win_by(:go_back(result), day)
+  claim every win in @wins { not win.begins_like(day, result + 1) }
+  claim every kept in result + 1..=day.turn() { not can_win_in_two(day, kept) }
+
+  known = @wins.map(win => turns_in_common(win, day)).max() else 0
+  var earlier = copy day
+  while earlier.turn() > known + 1 {
+    decreases earlier.turn()
+    invariant earlier.begins_like(day, earlier.turn())
+    invariant every kept in earlier.turn()..=day.turn() { not can_win_in_two(day, kept) }
+
+    earlier.rewind(earlier.turn() - 1)
+    win = short_win(earlier) else continue
+    @wins.push(win)
+    return earlier.turn()
+  }
+
+  known
 }
 
 // Whoever plays a hint has either won, or gets a next hint that counts no more moves than the
@@ -114,7 +142,18 @@ pub fn hints_keep_their_word(take adviser: Adviser, take day: Day) -> ProofOnly<
   proof_only(next.counts_at_most(more))
 }
 
-// With the rule above, this means that hints followed from dawn win within par.
+// Whoever undoes as they're told is given a move next.
+pub fn undoing_as_told_is_enough(take adviser: Adviser, take day: Day) -> ProofOnly<Bool> {
+  require not day.now().is_over() and day.nests[0] == adviser.dawn
+  claim result
+
+  :go_back(turn) = adviser.advise(day) else return proof_only(true)
+  day.rewind(turn)
+  next = adviser.advise(day)
+  proof_only(next is :play(_, _))
+}
+
+// With `hints_keep_their_word`, this means that hints followed from dawn win within par.
 pub fn hints_from_dawn_make_par(puzzle: Puzzle) -> ProofOnly<Bool> {
   require not puzzle.dawn.is_over()
   claim result

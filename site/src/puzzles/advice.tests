@@ -62,16 +62,16 @@ test "a hint sets up its move and shows its forecast, without making it" with te
   expect tab.is_visible("All hatch together on turn 9!")
 }
 
+const no_way = "The nurses can't see a way from here. They know one if you undo"
+
 test "when no win is found, the hint says how far to go back" with test_tabs {
   tab = open_tab("/")
   move(tab, "Pip in the West porch", "Attic")
   move(tab, "Pip in the Attic", "Cellar")
   pass(tab, 3)
   tab.click("Hint")
-  expect prompt(tab) == "The nurses can't see a way from here. They know one if you undo 4 turns."
+  expect prompt(tab) == "{no_way} 3 turns."
 }
-
-const no_way = "The nurses can't see a way from here. They know one if you undo"
 
 test "a hint to undo keeps a good move that isn't in the nest's own solution" with test_tabs {
   tab = open_tab("/?nest=6")
