@@ -1,7 +1,7 @@
 // Looks for a way to win. Every short line is tried. Beyond those, a search only proposes one, and
 // the rules decide whether it works.
-import ../rules/day { Day, wins_go_on_from_here }
-import ../rules/larva { maturity }
+import ../rules/day { Day, same_moves_same_nest, wins_go_on_from_here }
+import ../rules/larva { Climate, maturity }
 import ../rules/nest { Move, Nest }
 import ../rules/sun { last_turn }
 
@@ -51,6 +51,17 @@ fn win_within(edit day: Day, moves: Size) -> Day? {
     return if day.is_won() { day } else { none }
   }
 
+  if is_too_late(day.now()) {
+    prove every win: Day { not day.can_end_in(win) } by {
+      if day.can_end_in(win) {
+        same_moves_same_nest(win, day, day.turn())
+        wins_are_never_too_late(win, day.turn())
+      }
+    }
+
+    return none
+  }
+
   turn = day.turn()
   choices: List<Move> = if moves == 0 { [:wait] } else { day.now().allowed_moves() }
   for tried, move in choices {
@@ -68,6 +79,21 @@ fn win_within(edit day: Day, moves: Size) -> Day? {
   }
 
   none
+}
+
+// Whether some larva couldn't hatch by dusk, however warm it was kept.
+fn is_too_late(nest: Nest) -> Bool {
+  nest.brood.any(larva => larva.growth + Climate.hot.pace * (last_turn - nest.turn) < maturity)
+}
+
+proof fn wins_are_never_too_late(win: Day, turn: Size) {
+  require win.is_won() and turn <= win.turn()
+  decreases win.turn() - turn
+  claim every larva in win.nests[turn].brood {
+    larva.growth + 3 * (last_turn - win.nests[turn].turn) >= maturity
+  }
+
+  if turn < win.turn() { wins_are_never_too_late(win, turn + 1) }
 }
 
 fn search(start: Nest) -> List<Move>? {

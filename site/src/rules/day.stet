@@ -14,6 +14,13 @@ pub type Day { pub readonly nests: List<Nest>, pub readonly moves: List<Move> }
     nest.brood.size == @nests[0].brood.size
       and (every index, larva in nest.brood { larva.growth >= @nests[0].brood[index].growth })
   }
+  // No larva grows by more than 3 for each step of the sun.
+  claim every turn in 0..@moves.size {
+    @nests[turn + 1].turn == @nests[turn].turn + 1
+      and (every index, larva in @nests[turn].brood {
+        @nests[turn + 1].brood[index].growth <= larva.growth + 3
+      })
+  }
   // A day has no more turns than the sun does, and keeps its chambers and tunnels.
   claim every turn, nest in @nests {
     turn <= nest.turn
