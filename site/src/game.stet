@@ -34,6 +34,7 @@ pub type Game {
       }
   }
   claim every method { @id == old @id and identical(@puzzle, old @puzzle) }
+  claim every method { @adviser.remembers(old @adviser) }
 
   // No turn is ever played but the one that was being forecast, and nothing else changes the plan.
   claim every method except [go_to, undo, restart, edit_plan] {
@@ -373,6 +374,7 @@ pub fn Game.hint(edit self) -> Advice {
   require not @day.now().is_over()
   claim identical(@day, old @day) and @adviser.knows_a_win_by(result, @day)
   claim result.spares_short_wins(@day)
+  claim (old @adviser).has_no_shorter_way(result, @day)
   claim if result is :play(move, _) {
     @is_on_hint() and @planned() == move and goes_on_with(@day, move, @forecast())
   } else {

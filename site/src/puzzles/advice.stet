@@ -59,6 +59,17 @@ pub spec fn Adviser.knows_a_win_by(self, advice: Advice, day: Day) -> Bool {
   any win in @wins { win.is_won() and advice.leads_to(day, win) }
 }
 
+// Whether the advice is a move, and counts no more, if any known win goes on from this day.
+pub spec fn Adviser.has_no_shorter_way(self, advice: Advice, day: Day) -> Bool {
+  every win in @wins {
+    if win.begins_like(day, day.turn()) { advice.counts_at_most(win.moves_after(day.turn())) }
+  }
+}
+
+pub spec fn Adviser.remembers(self, earlier: Adviser) -> Bool {
+  @wins.size >= earlier.wins.size and @wins[..earlier.wins.size] == earlier.wins
+}
+
 pub fn Adviser.advise(edit self, day: Day) -> Advice {
   require not day.now().is_over() and day.nests[0] == @dawn
   claim terminates
@@ -84,10 +95,8 @@ pub fn Adviser.advise(edit self, day: Day) -> Advice {
 
   // An adviser forgets no win, so whoever follows one of its hints isn't sent back by its next, or
   // given a longer way.
-  claim @wins[..(old @wins).size] == old @wins
-  claim every win in old @wins {
-    if win.begins_like(day, day.turn()) { result.counts_at_most(win.moves_after(day.turn())) }
-  }
+  claim @remembers(old self)
+  claim (old self).has_no_shorter_way(result, day)
 
   // Nobody is sent further back than the last turn that they shared with a known win.
   claim if result is :go_back(turn) {
@@ -107,12 +116,13 @@ pub fn Adviser.advise(edit self, day: Day) -> Advice {
 fn Adviser.find_way_back(edit self, day: Day) -> Size {
   proved require day.nests[0] == @dawn and not can_win_in_two(day, day.turn())
   proved require every win in @wins { not win.begins_like(day, day.turn()) }
-  claim @dawn == old @dawn and @wins[..(old @wins).size] == old @wins
+  claim @dawn == old @dawn and @remembers(old self)
   claim @knows_a_win_by(:go_back(result), day)
   claim every win in @wins { not win.begins_like(day, result + 1) }
   claim every kept in result + 1..=day.turn() { not can_win_in_two(day, kept) }
 
   known = @wins.map(win => turns_in_common(win, day)).max() else 0
+  prove every win in @wins { not win.begins_like(day, known + 1) }
   var earlier = copy day
   while earlier.turn() > known + 1 {
     decreases earlier.turn()
@@ -121,6 +131,8 @@ fn Adviser.find_way_back(edit self, day: Day) -> Size {
 
     earlier.rewind(earlier.turn() - 1)
     win = short_win(earlier) else continue
+    prove if win.begins_like(day, earlier.turn() + 1) { win.moves_after(earlier.turn() + 1) <= 2 }
+    prove not win.begins_like(day, earlier.turn() + 1)
     @wins.push(win)
     return earlier.turn()
   }
