@@ -9,6 +9,11 @@ TWO_STAR_LINK = "/?nest=wild-13&plan=s6.1-s1.0-w-s0.2-w-w-w-w-w-w-w-w-end"
 # Two pixels can be told apart if their brightness differs by this much.
 CONTRAST = 100
 
+# These classes only dress a button, or color what its words or its figures already say.
+DECORATIONS = {"primary", "ghost", "together", "won"} | {
+    f"climate-{name}" for name in ["cold", "cool", "warm", "hot"]
+}
+
 
 def run_out_the_day(tab):
     tab.click(".run")
@@ -30,6 +35,28 @@ def turns_under_a_bar(tab, door):
         if max(strip)[0] - min(strip)[0] > CONTRAST:
             turns.append(turn)
     return turns
+
+
+def classes_that_show(tab, names):
+    """Those of the classes that the panel would look different without."""
+    [panel] = tab.boxes(".panel")
+    whole, shown = tab.picture(panel), set()
+    for name in names:
+        tab.run(f"""window.marked = document.querySelectorAll(".panel .{name}");
+            marked.forEach(element => element.classList.remove("{name}"))""")
+        if tab.picture(panel) != whole:
+            shown.add(name)
+        tab.run(f"""marked.forEach(element => element.classList.add("{name}"))""")
+    return shown
+
+
+def classes_lost_in_high_contrast(tab):
+    names = set(tab.run('[...document.querySelectorAll(".panel *")].flatMap(it => [...it.classList])'))
+    names -= DECORATIONS
+    tab.set_colors("light")
+    unseen = names - classes_that_show(tab, names)
+    tab.set_colors(None)
+    return classes_that_show(tab, unseen)
 
 
 class HighContrast(unittest.TestCase):
@@ -57,6 +84,30 @@ class HighContrast(unittest.TestCase):
                 tab.visit("/?nest=1")
                 tab.wait_for("[aria-current=page]")
                 self.assertEqual(filled_stars(tab, "nav"), [True, True, False, True] + [False] * 26)
+
+    def test_whatever_is_marked_in_ordinary_colors_is_marked_in_high_contrast(self):
+        with open_tab() as tab:
+            tab.set_colors(None)
+            tab.visit(TWO_STAR_LINK)
+            tab.click("[aria-label='Go to turn 3']")
+            with self.subTest("the forecast"):
+                self.assertEqual(classes_lost_in_high_contrast(tab), set())
+
+            run_out_the_day(tab)
+            tab.click("[role=tab]:last-of-type")
+            tab.wait_for(".diary")
+            with self.subTest("the results"):
+                self.assertEqual(classes_lost_in_high_contrast(tab), set())
+
+    def test_the_chart_and_its_key_stand_out_from_what_is_behind_them(self):
+        for scheme in ["light", "dark"]:
+            with self.subTest(scheme), open_tab() as tab:
+                tab.set_colors(scheme)
+                tab.visit(TWO_STAR_LINK)
+                run_out_the_day(tab)
+                for box in tab.boxes(".move text, .line text, .key svg"):
+                    pixels = sum(tab.brightness(box), [])
+                    self.assertGreater(max(pixels) - min(pixels), CONTRAST)
 
 
 unittest.main()

@@ -70,7 +70,8 @@ class Tab:
     def picture(self, box):
         """A PNG of that part of the window, in base64."""
         clip = {side: box[side] for side in ["x", "y", "width", "height"]}
-        return self.send("Page.captureScreenshot", clip={**clip, "scale": 1})["data"]
+        clip["scale"] = 1
+        return self.send("Page.captureScreenshot", clip=clip, optimizeForSpeed=True)["data"]
 
     def brightness(self, box):
         """The rows of pixels in that part of the window, each from 0 to 255."""
