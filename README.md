@@ -53,6 +53,7 @@ The brief left these open:
 - Ground is measured against the brood's average, up to the first hatching. Growth past 24 doesn't count. Each larva's sentence tells of its greatest gain and its greatest loss, in the order that they happened. Of two that tie, it tells of the earlier.
 - The browser keeps your best result and your latest game for each nest, so a nest opens with the plan and the coming turn that you left. A game that was saved with no plan, or with one that doesn't fit it, opens with nothing to come. Back and Forward show the game that a reload of that address would. Two tabs in one nest share one saved game, and the last to change it is kept. Records that can't be read count as empty.
 - A dot in a chart has its larva's color, and its shape tells its chamber's warmth. Dots that coincide are fanned out sideways, or on the last turn go beside their names.
+- With forced colors, as in Windows' contrast themes, a star that isn't earned is hollow. The picture and the charts keep their own colors.
 - In your own game, Undo, Remove and Restart don't ask first, and there's no redo.
 - The guard against double presses is on, so a finger's tap is ignored if it comes at once where a drag of the mouse has just ended.
 

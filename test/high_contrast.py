@@ -16,6 +16,7 @@ DECORATIONS = {"primary", "ghost", "together", "won"} | {
 
 
 def run_out_the_day(tab):
+    tab.click("[aria-label='Go to turn 8']")
     tab.click(".run")
     tab.wait_for(".outcome")
 

@@ -110,5 +110,6 @@ def open_tab():
             yield Tab(browser.stdin, browser.stdout, f"http://127.0.0.1:{server.server_port}")
         finally:
             browser.terminate()
-            browser.wait()
+            browser.communicate()
             server.shutdown()
+            server.server_close()

@@ -37,3 +37,9 @@ li { margin: 0; }
 
 .legend { display: flex; flex-wrap: wrap; justify-content: space-between; color: var(--muted-foreground); font-size: 0.75rem; }
 .legend b { padding: 0.1rem 0.3rem; border-radius: 5px; background: var(--climate); color: #1d1008; }
+
+/* High contrast takes away backgrounds. */
+@media (forced-colors: active) {
+  .sunlit { forced-color-adjust: none; background: CanvasText; color: Canvas; }
+  .step.done { outline: 1px solid; outline-offset: -1px; }
+}

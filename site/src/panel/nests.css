@@ -28,3 +28,9 @@ a .stars { font-size: 0.55rem; }
 .stars, .stars span { display: inline-flex; color: #5d4634; }
 .stars :global(svg) { width: 1em; height: 1em; fill: currentColor; }
 .stars .earned { color: #ffd45e; }
+
+/* High contrast gives everything one color, so these have to differ in shape. */
+@media (forced-colors: active) {
+  .stars span:not(.earned) :global(svg) { fill: none; }
+  nav > .current { border-width: 3px; }
+}

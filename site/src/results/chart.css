@@ -20,3 +20,9 @@ svg:has(.line:is(:hover, :focus-visible)) .line:not(:hover, :focus-visible) { op
 .key li { margin: 0; }
 .key svg { display: inline; width: 1em; margin-right: 0.2em; vertical-align: -0.15em; fill: var(--foreground); }
 .key b { color: var(--foreground); }
+
+/* High contrast leaves a drawing's colors alone, so the chart has to keep the dark behind it too. */
+@media (forced-colors: active) {
+  figure > svg { forced-color-adjust: none; background: var(--background); outline: 3px solid var(--background); }
+  .key svg { fill: CanvasText; }
+}
