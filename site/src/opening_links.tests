@@ -1,5 +1,5 @@
 // What a link with a plan does when it's opened.
-import test_tabs { css, open_tab, wait }
+import test_tabs { BrowserTab, css, open_blank_tab, open_tab, wait }
 import ./playing {
   blocked, edit_button, go_to, move, pass, prompt, queen_link, run_out_the_day, score, stars_won,
   to_come, turn, verdict,
@@ -127,4 +127,25 @@ test "a link that's opened in a second tab leaves the first one's game alone" {
   other.reload()
   one.reload()
   expect turn(one) == 2 and to_come(one).is_empty() and to_come(other).size == 4
+}
+
+// Whether the message is wholly in a window of this size, in the prompt or in a toast.
+fn is_in_view(tab: BrowserTab, message: Str, width: Int, height: Int) -> Bool {
+  boxes = [".controls p", ".toast"]
+    .filter(place => tab.count(css(place), showing: message) == 1)
+    .map(place => tab.bounding_box(css(place)))
+  boxes.any(box => {
+    0.0 <= box.x <= F64(width) - box.width and 0.0 <= box.y <= F64(height) - box.height
+  })
+}
+
+test "a small phone shows a link's message without scrolling" {
+  set_time_limit(120s)
+  (width, height) = each((375, 667), (390, 664), (844, 390))
+  (link, message) = each(("/?nest=10&plan=c0.2", apology), (queen_link, welcome))
+  tab = open_blank_tab()
+  tab.resize(width, height)
+  tab.visit(link)
+  wait(1s)
+  expect is_in_view(tab, message, width, height)
 }
