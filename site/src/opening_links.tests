@@ -149,3 +149,31 @@ test "a small phone shows a link's message without scrolling" {
   wait(1s)
   expect is_in_view(tab, message, width, height)
 }
+
+test "whatever the window's size, a link's message is in view and moves nothing" {
+  set_time_limit(300s)
+  width = each(320, 667, 760, 1024, 1700)
+  tab = open_blank_tab()
+  for height in [320, 500, 639, 640, 740, 901, 1100] {
+    tab.resize(width, height)
+    tab.visit("/?nest=10")
+    plain = tab.bounding_boxes(css(".scene, .panel > header, .forecast"))
+    for (link, message) in [("/?nest=10&plan=c0.2", apology), (queen_link, welcome)] {
+      tab.visit(link)
+      wait(500ms)
+      expect is_in_view(tab, message, width, height)
+      expect tab.bounding_boxes(css(".scene, .panel > header, .forecast")) == plain
+    }
+  }
+}
+
+test "a small phone shows a bad link's message over a finished game" {
+  set_time_limit(120s)
+  (width, height) = each((375, 667), (844, 390))
+  tab = open_tab("/?nest=1")
+  pass(tab, 8)
+  tab.resize(width, height)
+  tab.visit("/?nest=1&plan=c0.2")
+  wait(1s)
+  expect is_in_view(tab, apology, width, height)
+}
