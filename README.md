@@ -38,6 +38,7 @@ A plan can be sent as a **link**.
 - "Copy link" copies the nest's full address with the plan at its end: every move on its turn, whether played, blocked or still to come, and nothing that's only hinted or pointed at. It's disabled while the plan has no moves, and pressing it changes nothing in the game. If the browser refuses to copy, a dialog shows the link, already selected.
 - A link opens its nest at dawn, with all of its moves to come.
 - If its plan is cut short, can't be read, or names a larva, chamber or tunnel that the nest lacks, none of it is used. The nest opens as its plain address would, and says so. The same goes for a link that names no nest.
+- The prompt says where the plan came from, or that it couldn't be read. In a small or upright window a toast repeats that, for ten seconds or until you do something.
 - Just looking at a link never costs you a game. If you have one in that nest, the link's plan replaces it only when you play a turn, go to another one, edit or restart. If you have none, the plan is saved at once.
 - If the plan that's saved at that moment has a move, and isn't the link's, you're asked first. "Replace it" does what you chose, just as it was forecast. "Keep my game" opens yours at the nest's plain address, and Back finds the link again. Escape empties your hand, and leaves the link's plan at dawn and your game saved.
 - The first such change also takes the plan off the address, so a reload brings back your game as you left it.
@@ -153,4 +154,4 @@ No test listens to the sound, or times the page. Timed by hand in Chromium, the 
 | scene/ | The picture, and the layer over it that takes clicks |
 | panel/, results/ | The forecast, the moves to come, the controls, copying a link and the help, and the charts afterward |
 
-The page uses Stet's look, icons, dialog, tabs, toasts, tooltips, shortcuts and data table. A message belongs in the prompt beside the forecast, so there are only two toasts: "Link copied.", which mustn't replace a hint, and a bad link's message over a finished game, which has no prompt. It leaves out extra/undo, since a day already keeps every turn for the chart. The forecast isn't a data table because it's a timeline, whose rows end at different turns. The moves to come aren't an extra/sortable list, since that reorders rows, and a move has to be able to go to a turn that has no row.
+The page uses Stet's look, icons, dialog, tabs, toasts, tooltips, shortcuts and data table. A message belongs in the prompt beside the forecast, so toasts are only for "Link copied.", which mustn't replace a hint, and for a link's message where the prompt may be out of sight, or a finished game has none. It leaves out extra/undo, since a day already keeps every turn for the chart. The forecast isn't a data table because it's a timeline, whose rows end at different turns. The moves to come aren't an extra/sortable list, since that reorders rows, and a move has to be able to go to a turn that has no row.

@@ -177,3 +177,15 @@ test "a small phone shows a bad link's message over a finished game" {
   wait(1s)
   expect is_in_view(tab, apology, width, height)
 }
+
+test "a link's toast goes after a while, or as soon as it's out of date" {
+  set_time_limit(120s)
+  tab = open_blank_tab()
+  tab.resize(375, 667)
+  tab.visit(queen_link)
+  expect tab.has_text(css(".toast"), welcome)
+  step = each("Nest 9", "Pip in the Attic", "Let the day run", "")
+  if step.is_empty() { wait(10s) } else { tab.click(step) }
+  wait(1s)
+  expect tab.count(css(".toast")) == 0
+}

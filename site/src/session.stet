@@ -103,13 +103,24 @@ fn take_up(code: Str) {
   if @day.turn() == 0 and not @has_moves_to_come { progress.keep_place(linked) }
   @game = linked
   @is_linked = true
-  @remark = "This plan came from a link."
+  announce("This plan came from a link.")
 }
 
 // The results have no prompt to show a remark in.
 fn reject_link() {
   message = "That link's plan couldn't be read."
-  if @now.is_over() { toasts.show(message, duration: 10s) } else { @remark = message }
+  if @now.is_over() { toasts.show(message, duration: 10s) } else { announce(message) }
+}
+
+// In a small window the prompt may be out of sight, so a toast repeats it. Only a toast that has a
+// button can be taken away, as this must be once the remark is out of date.
+action announce(message: Str) {
+  restart if running
+
+  @remark = message
+  if Window.matches_media("(width < 760px), (orientation: portrait), (height < 40em)") {
+    _ = await toasts.show_with_button(message, "OK")
+  }
 }
 
 // Every change to a link's game begins here. Returns true if it has to wait for an answer.
@@ -161,6 +172,11 @@ fn show_plain_address() {
 // The player has done something, so the day stops running and the last remark is out of date.
 fn step_in() {
   run_day.stop()
+  drop_remark()
+}
+
+fn drop_remark() {
+  announce.stop()
   @remark = none
 }
 
@@ -250,7 +266,7 @@ pub action run_day() {
   skip if running
 
   if asks_first(:run_day) { return }
-  @remark = none
+  drop_remark()
   while @game.play_turn() {
     finish_turn()
     await sleep(550ms)
