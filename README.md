@@ -8,6 +8,7 @@ It's written in Stet, whose pages are experimental and have been tried mostly in
 
     stet run --watch    # serves the page, and needs Node 22.15 or later
     stet test           # runs the tests, some of them in Chromium
+    stet test --scripts # also tests high contrast, and needs Python 3.10 or later
     stet prove          # proves the claims
     stet release        # writes the site to site/dist
 
@@ -94,6 +95,7 @@ These hold for any nest and any moves. The proofs cover the game's rules and fig
 - A nest's name in an address reads back as that nest. Putting the name and the plan into an address, and taking them out again, is only tested.
 - A plan that's cut short anywhere is refused. So is any other text that isn't exactly how a plan is written, which is checked on every call by writing the plan out again.
 - A plan is refused if any of its moves is found to name a larva, chamber or tunnel that the nest lacks. Finding those is only tested.
+- Given the game that's saved for a nest, a link's plan is judged to cost you moves exactly if the saved plan has a move and isn't the link's. Fetching that game, asking, and acting on the answer are only tested.
 - Reading a link's plan never crashes, whatever its text. It gives a game like any other, which makes no move that the rules forbid.
 
 **The results** (results/plots.stet, results/standings.stet)
@@ -106,22 +108,25 @@ These hold for any nest and any moves. The proofs cover the game's rules and fig
 - Saving a game replaces the one that was saved for its nest, and changes no other nest's.
 - A game's saved moves and plan are enough to bring it back, with that plan and the same coming turn. One that was saved with no plan has nothing to come.
 - Only a win changes a best result, and only for its own nest. It counts the moves that were really made, and replaces the earlier best if they're fewer. It never removes a result, or makes one worse.
-- The compiler checks that only three small functions write to the browser's storage. When they save, what they write and reading it back are only tested. So is the rule that looking at a link never costs you a game.
+- The compiler checks that only three small functions write to the browser's storage. When they save, what they write and reading it back are only tested. So are the rules that looking at a link, Back and Forward never cost you a game.
 - The storage itself can still lose things. What can't be read counts as empty, and if two tabs save within a few milliseconds, one save may be lost. So a win is saved again whenever it's on the screen, which is only tested.
 
 **Hints and wild nests** (puzzles/, game.stet)
 
-The first of these is proved of the hint that the game gives. The next three are proved of the search behind it, and passing on the search's answer is only tested.
+The first three of these are proved of the hint that the game gives. The next three are proved of the search behind it, and passing on the search's answer is only tested.
 
 - A hint's move is allowed, and leads to a win in just as many moves as the hint counts. It becomes the move that's forecast, followed by waits, and asking changes neither the day nor the plan. That a hint stays while you point elsewhere is only tested.
+- A hint to undo goes back to a turn from which there's a win, and never past one from which at most two more moves would win. Putting that turn into words is only tested.
+- A game never forgets the wins behind its hints. While you're on one of those, or on the nest's own solution, the hint is a move, and counts no more than that win has left. Reloading or opening the nest again starts a game that has forgotten them.
 - If waiting would win, the hint is to wait. If one or two more moves would, it counts the fewest that win, and never says to undo. That also holds after an undo or a reload.
-- A hint to undo goes back to the latest turn on a win that the search remembers, and isn't given while you're still on one. It remembers only the nest's own solutions and the wins behind earlier hints, so undoing fewer turns may be enough.
-- Following hints wins in no more moves than the first one counted, and from dawn that makes par. This needs the search to remember its wins. It forgets them when the nest is reloaded or opened again, and that it keeps them otherwise is neither proved nor tested.
+- A hint to undo never goes back past a turn on a win that the search remembers, though a nearer win of three or more moves may be missed. Once you've undone as told, the next hint is a move.
+- Following hints wins in no more moves than the first one counted, and from dawn that makes par. This and the rule above need the search to remember its wins, so a reload in between can break them where the win takes three or more moves.
 - A wild nest can be won at its par, which is at most 3, and in no fewer moves.
 - The search for a hint always ends, and so does digging a wild nest. Digging tries at most 200 drafts, and then falls back on wild-0's nest. When the first 100,000 wild nests were tried, none needed more than 35.
 
 ## What's checked as the page runs
 
+- A link's changed game is never saved unless it has been through the check that asks first.
 - Each wild nest is played through as it's dug, and is only offered if that wins in three moves.
 - Each line of three or more moves that the search proposes is played through before a hint uses it. So are a nest's own solution and the three moves that a wild one was dug around, whenever the nest is opened.
 
@@ -131,6 +136,10 @@ The first of these is proved of the hint that the game gives. The next three are
 - Whole games are played in all ten nests and three wild ones, by clicks, drags, taps, keys, hints, undo, reloading and letting the day run. The forecast on the screen is compared with each turn that follows, and its verdict with the outcome.
 - The list of moves to come, its buttons and their focus, the forecast's heading and sunlit doors, and the ways to play or dismiss a hint. Random changes to a plan are also compared with a plain model.
 - Copying a link by mouse, touch and keys, what the page says, and what a link does to the saved game and the address. A browser that refuses is faked. That its link is selected, and that Ctrl+C copies it, was only tried by hand.
+- The question before a link replaces your game, from every control in the panel, every shortcut and every way of moving. "Replace it" is compared with the same steps in a browser that has nothing to lose.
+- Back and Forward in Chromium, which are compared with a fresh tab at the same address.
+- High contrast, emulated in Chromium: the stars and the sun's bars are read back from the pixels, and so are the panel's other marks.
+- A link's message is in view in windows from 320 to 1700 pixels wide.
 - What fits: four moves to come at 1366×768, "Copy link" in its row from 320 pixels up, and the chambers' names, the title and par on a phone. A longer list scrolls by itself, and on a phone it comes after the play buttons, so that they stay put.
 - In the ten nests and those three wild ones, both charts, the sentences and the diary's figures are compared with a plain model.
 - Lines that coincide are drawn side by side between turns. Tab reaches each line of a chart, and no line ends beside the name of one that stopped earlier.
@@ -140,7 +149,7 @@ The first of these is proved of the hint that the game gives. The next three are
 - For a sample of seeds, digging a wild nest succeeds, and waiting alone doesn't win it. Three addresses still open the nests that they always have.
 - The search finds some wins of three or more moves, and a hint has the right words for each length of plan.
 
-No test listens to the sound, or times the page. Timed by hand in Chromium, the slowest nests that were found, such as wild-60671, took about 0.4 seconds to open or to give a hint on one machine, and about 1.3 on another.
+No test listens to the sound, or times the page. Timed by hand in Chromium, the slowest nests that were found, such as wild-60671 and wild-492, take up to 0.5 seconds to give a move as a hint. The slowest hint to undo that was found takes 1.2 seconds, after eleven turns that were chosen to make the search long. Opening a wild nest makes much the same search as a hint at dawn. Another machine has taken two or three times as long.
 
 ## The code
 
@@ -152,6 +161,6 @@ No test listens to the sound, or times the page. Timed by hand in Chromium, the 
 | plan_code.stet | A plan as a link spells it |
 | session.stet, progress.stet | The vars that hold those, and what the browser keeps |
 | scene/ | The picture, and the layer over it that takes clicks |
-| panel/, results/ | The forecast, the moves to come, the controls, copying a link and the help, and the charts afterward |
+| panel/, results/ | The forecast, the moves to come, the controls, copying a link, the question about one and the help, and the charts afterward |
 
-The page uses Stet's look, icons, dialog, tabs, toasts, tooltips, shortcuts and data table. A message belongs in the prompt beside the forecast, so toasts are only for "Link copied.", which mustn't replace a hint, and for a link's message where the prompt may be out of sight, or a finished game has none. It leaves out extra/undo, since a day already keeps every turn for the chart. The forecast isn't a data table because it's a timeline, whose rows end at different turns. The moves to come aren't an extra/sortable list, since that reorders rows, and a move has to be able to go to a turn that has no row.
+The page uses Stet's look, icons, dialog, tabs, toasts, tooltips, shortcuts and data table. A message belongs in the prompt beside the forecast, so toasts are only for "Link copied.", which mustn't replace a hint, and for a link's message where the prompt may be out of sight, or a finished game has none. It leaves out extra/undo, since a day already keeps every turn for the chart. The forecast isn't a data table because it's a timeline, whose rows end at different turns. The question about a link is an alert dialog and not `dialog.confirm`, which can't tell Escape from "Keep my game". The moves to come aren't an extra/sortable list, since that reorders rows, and a move has to be able to go to a turn that has no row.
