@@ -132,7 +132,6 @@ fn Adviser.find_way_back(edit self, day: Day) -> Size {
     earlier.rewind(earlier.turn() - 1)
     win = short_win(earlier) else continue
     prove if win.begins_like(day, earlier.turn() + 1) { win.moves_after(earlier.turn() + 1) <= 2 }
-    prove not win.begins_like(day, earlier.turn() + 1)
     @wins.push(win)
     return earlier.turn()
   }
