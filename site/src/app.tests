@@ -1,6 +1,7 @@
 import random
 import test_tabs { BrowserTab, css, open_tab, wait }
-import ./playing { forecast_heat, lanes, present_heat, turn }
+import ./testing/games { queen_link }
+import ./testing/readings { forecast_heat, lanes, present_heat, turn }
 
 with test_tabs
 
@@ -90,7 +91,7 @@ test "a laptop shows the forecast, four of the wordiest moves and the buttons, w
 
 test "Copy link shares one row with its neighbors, and its news moves and hides none of the panel" {
   set_time_limit(120s)
-  tab = open_tab("/?nest=10&plan=c0.2-c2.0-c1.3-s11.14-w-w-w-w-w-w-w-w-end")
+  tab = open_tab(queen_link)
   (width, height) = each((320, 600), (360, 780), (400, 780), (800, 700), (1366, 768))
   tab.resize(width, height)
   for row in [".minor", ".next-steps"] {

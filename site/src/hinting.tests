@@ -1,9 +1,9 @@
 // How hints and the plan get along.
-import test_tabs { BrowserTab, css, open_blank_tab, open_tab }
-import ./playing {
-  follow_hints, go_to, move, pass, plan_for_the_queen, play_button, plug_the_spring, premise,
-  prompt, run_out_the_day, score, stars_won, to_come, turn, verdict,
-}
+import test_tabs { BrowserTab, css, open_tab }
+import ./testing/devices { open_touch_screen }
+import ./testing/games { plan_for_the_queen, plug_the_spring }
+import ./testing/readings { play_button, premise, prompt, score, stars_won, to_come, turn, verdict }
+import ./testing/steps { follow_hints, go_to, move, pass, play_a_hint, run_out_the_day }
 
 with test_tabs
 
@@ -20,7 +20,7 @@ test "a hinted wait changes nothing until it's played, and then drops the plan" 
   tab.press("escape")
   expect tab.screen() == shown
 
-  for key in ["h", "n"] { tab.press(key) }
+  play_a_hint(tab)
   expect turn(tab) == 1 and score(tab) == "0 moves · par 1" and to_come(tab).is_empty()
   follow_hints(tab)
   expect stars_won(tab) == "3 of 3 stars"
@@ -75,9 +75,7 @@ test "a move that's made in a hint's place keeps the plan" {
 }
 
 test "a finger or Tab can point elsewhere, and come back to the hint" {
-  tab = open_blank_tab()
-  tab.add_touch_screen()
-  tab.visit("/")
+  tab = open_touch_screen("/")
   hint_over_a_bad_plan(tab)
   tab.tap("Cellar")
   expect play_button(tab) == "Carry Pip to the Cellar"
@@ -104,7 +102,7 @@ test "any other choice dismisses a hint" {
 
 test "a hint replaces the plan even if it's the move that was planned" {
   tab = plan_for_the_queen()
-  for key in ["h", "n"] { tab.press(key) }
+  play_a_hint(tab)
   expect tab.is_visible("Pip in the West porch") and to_come(tab).is_empty()
 }
 

@@ -1,7 +1,9 @@
 // What Back and Forward show.
 import random
 import test_tabs { BrowserTab, css, open_tab, wait }
-import ./playing { move, pass, queen_link, score, turn, verdict }
+import ./testing/games { queen_link }
+import ./testing/readings { score, turn, verdict }
+import ./testing/steps { move, pass, play_a_hint }
 
 with test_tabs
 
@@ -36,10 +38,8 @@ fn pass_the_time(tab: BrowserTab, pastime: Pastime) {
     :hold_a_larva => tab.click(css(".target[aria-label^=Pip]"))
     :hint => tab.press("h")
     :run_the_day => tab.click("Let the day run")
-    :make_a_move => for key in ["h", "n"] { tab.press(key) }
-    :win => for _ in 0..8 {
-      for key in ["h", "n"] { tab.press(key) }
-    }
+    :make_a_move => play_a_hint(tab)
+    :win => for _ in 0..8 { play_a_hint(tab) }
   }
 }
 

@@ -1,14 +1,12 @@
 // What a link with a plan does when it's opened.
 import test_tabs { BrowserTab, css, open_blank_tab, open_tab, wait }
-import ./playing {
-  blocked, edit_button, go_to, move, pass, prompt, queen_link, run_out_the_day, score, stars_won,
-  to_come, turn, verdict,
-}
+import ./testing/devices { open_window }
+import ./testing/games { apology, queen_link, welcome }
+import ./testing/readings { blocked, prompt, score, stars_won, to_come, turn, verdict }
+import ./testing/selectors { edit_button }
+import ./testing/steps { go_to, move, pass, run_out_the_day }
 
 with test_tabs
-
-const welcome = "This plan came from a link."
-const apology = "That link's plan couldn't be read."
 
 test "a link opens at dawn with its moves to come, and earns nothing until they're played" {
   tab = open_tab(queen_link)
@@ -143,9 +141,7 @@ test "a small phone shows a link's message without scrolling" {
   set_time_limit(120s)
   (width, height) = each((375, 667), (390, 664), (844, 390))
   (link, message) = each(("/?nest=10&plan=c0.2", apology), (queen_link, welcome))
-  tab = open_blank_tab()
-  tab.resize(width, height)
-  tab.visit(link)
+  tab = open_window(link, width, height)
   wait(1s)
   expect is_in_view(tab, message, width, height)
 }
@@ -180,9 +176,7 @@ test "a small phone shows a bad link's message over a finished game" {
 
 test "a link's toast goes after a while, or as soon as it's out of date" {
   set_time_limit(120s)
-  tab = open_blank_tab()
-  tab.resize(375, 667)
-  tab.visit(queen_link)
+  tab = open_window(queen_link, 375, 667)
   expect tab.has_text(css(".toast"), welcome)
   step = each("Nest 9", "Pip in the Attic", "Let the day run", "")
   if step.is_empty() { wait(10s) } else { tab.click(step) }

@@ -1,8 +1,9 @@
 import test_tabs { css, open_tab, wait }
-import ./playing {
-  blocked, go_to, move, pass, plan_for_the_queen, play_button, plug_the_spring, premise,
-  run_out_the_day, score, stars_won, to_come, turn, verdict,
+import ./testing/games { plan_for_the_queen, plug_the_spring }
+import ./testing/readings {
+  best_stars, blocked, play_button, premise, score, stars_won, to_come, turn, verdict,
 }
+import ./testing/steps { go_to, move, pass, run_out_the_day }
 
 with test_tabs
 
@@ -97,7 +98,7 @@ test "the diary keeps every move, Undo forgets one, and Restart forgets them all
   go_to(tab, each(1, 6))
   tab.click("Restart")
   expect premise(tab) == "If you leave the nest alone" and tab.is_disabled("Restart")
-  expect tab.name_of(css("nav a:nth-child(6) .stars")) == "3 of 3 stars"
+  expect best_stars(tab, 6) == "3 of 3 stars"
 }
 
 test "going to a turn empties the hand, and pauses a running day" {

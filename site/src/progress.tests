@@ -1,12 +1,10 @@
 import random
 import test_tabs { BrowserTab, css, open_tab }
-import ./playing {
-  go_to, move, pass, plan_for_the_queen, play_button, premise, residents, turn, verdict,
-}
+import ./testing/games { plan_for_the_queen }
+import ./testing/readings { best_stars, play_button, premise, residents, score, turn, verdict }
+import ./testing/steps { go_to, move, pass }
 
 with test_tabs
-
-fn stars(tab: BrowserTab, nest: Int) -> Text { tab.name_of(css("nav a:nth-child({nest}) .stars")) }
 
 test "a link opens its nest at dawn with an empty hand, and Back returns" {
   tab = open_tab("/")
@@ -14,7 +12,7 @@ test "a link opens its nest at dawn with an empty hand, and Back returns" {
   tab.click("Pip in the West porch")
   tab.click("Nest 4")
   expect tab.texts(css("h2")) == ["Cold Feet"] and turn(tab) == 0
-  expect tab.count(css(".target.open")) == 0 and tab.is_visible("0 moves · par 2")
+  expect tab.count(css(".target.open")) == 0 and score(tab) == "0 moves · par 2"
   tab.back()
   expect tab.texts(css("h2")) == ["The Laggard"]
 }
@@ -31,7 +29,7 @@ test "a later visit picks up where the last left off" {
   tab.click("Undo")
   later = open_tab("/")
   expect residents(later) == residents(tab) and turn(later) == 2
-  expect later.is_visible("1 move · par 1")
+  expect score(later) == "1 move · par 1"
 }
 
 test "saved moves that can't be played are dropped" {
@@ -46,11 +44,11 @@ test "saved moves that can't be played are dropped" {
 test "only a win earns stars, and a worse one takes none away" {
   tab = open_tab("/")
   pass(tab, 8)
-  expect stars(tab, 1) == "0 of 3 stars"
+  expect best_stars(tab, 1) == "0 of 3 stars"
 
   tab.click("Restart")
   win_with_a_detour(tab)
-  expect stars(tab, 1) == "2 of 3 stars"
+  expect best_stars(tab, 1) == "2 of 3 stars"
 
   tab.click("Restart")
   move(tab, "Pip in the West porch", "Attic")
@@ -58,7 +56,7 @@ test "only a win earns stars, and a worse one takes none away" {
   tab.click("Restart")
   win_with_a_detour(tab)
   tab.reload()
-  expect stars(tab, 1) == "3 of 3 stars" and stars(tab, 2) == "0 of 3 stars"
+  expect best_stars(tab, 1) == "3 of 3 stars" and best_stars(tab, 2) == "0 of 3 stars"
 }
 
 fn win_with_a_detour(tab: BrowserTab) {
@@ -74,7 +72,7 @@ test "two tabs that play at once keep their own games, and both their wins" {
   pass(other, 6)
   pass(one, 4)
   pass(other, 1)
-  expect stars(one, 1) == "3 of 3 stars" and stars(one, 2) == "3 of 3 stars"
+  expect best_stars(one, 1) == "3 of 3 stars" and best_stars(one, 2) == "3 of 3 stars"
 }
 
 test "a win keeps the results that another tab saved while this one was asleep" {
@@ -141,7 +139,7 @@ test "a win comes back if another tab saves over it in the same instant" {
   tab = open_tab("/")
   win_with_a_detour(tab)
   tab.store(:local, "records", `{"fewest_moves":{"2":1}}`)
-  expect stars(tab, 1) == "2 of 3 stars" and stars(tab, 2) == "3 of 3 stars"
+  expect best_stars(tab, 1) == "2 of 3 stars" and best_stars(tab, 2) == "3 of 3 stars"
 }
 
 test "a win that's showing is on record, whatever became of the first save" {
@@ -157,7 +155,7 @@ test "a win that's showing is on record, whatever became of the first save" {
   (found, mended) = cases[each(0..5)]
   is_heard = each(true, false)
   tab.store(:local, "records", found, is_heard: is_heard)
-  expect stars(tab, 1) != "0 of 3 stars"
+  expect best_stars(tab, 1) != "0 of 3 stars"
 
   // An open page passes over text that it can't read, and goes on showing the records that it had.
   if not is_heard or found == "nonsense" { tab.reload() }
@@ -175,7 +173,7 @@ test "a nest reopens with its plan and its coming turn" {
   pass(tab, 1)
   tab.click("Nest 10")
   expect tab.screen() == shown and verdict(tab) == "All hatch together on turn 8!"
-  expect stars(tab, 10) == "0 of 3 stars"
+  expect best_stars(tab, 10) == "0 of 3 stars"
 }
 
 test "a game that was saved before there were plans opens with nothing to come" {

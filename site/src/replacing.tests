@@ -1,10 +1,10 @@
 // The question that's asked before a link's plan replaces the player's own game.
 import test_tabs { BrowserTab, css, open_tab, wait }
 import ./commands
-import ./playing {
-  Way, confirm, edit_button, try_out, go_to, move, pass, premise, queen_link, run_out_the_day,
-  score, stars_won, to_come, turn, verdict,
-}
+import ./testing/games { queen_link }
+import ./testing/readings { premise, score, stars_won, to_come, turn, verdict }
+import ./testing/selectors { edit_button }
+import ./testing/steps { Way, confirm, go_to, move, pass, run_out_the_day, try_out }
 
 with test_tabs
 

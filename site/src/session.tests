@@ -1,5 +1,7 @@
-import test_tabs { css, open_blank_tab, open_tab }
-import ./playing { move, pass, prompt, residents, thermometers, turn }
+import test_tabs { css, open_tab }
+import ./testing/devices { open_touch_screen }
+import ./testing/readings { prompt, residents, thermometers, turn }
+import ./testing/steps { move, pass }
 
 with test_tabs
 
@@ -27,9 +29,7 @@ test "pointing away goes back to the forecast for waiting" {
 }
 
 test "a finger's first tap only shows the forecast" {
-  tab = open_blank_tab()
-  tab.add_touch_screen()
-  tab.visit("/")
+  tab = open_touch_screen("/")
   tab.tap("Pip in the West porch")
   tab.tap("Cellar")
   tab.tap("Attic")

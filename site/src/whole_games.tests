@@ -3,14 +3,14 @@
 import random
 import test_tabs { BrowserTab, css, open_tab, wait }
 import ./brood
-import ./playing {
-  Way, all_spots, confirm, forecast_heat, lanes, present_heat, prompt, run_out_the_day,
-  sample_nests, target, targets, try_out, turn, verdict,
-}
 import ./puzzles/catalog { PuzzleId }
 import ./rules/day { Day }
 import ./rules/nest { Move, Nest }
 import ./spots { Spot, allowed_move }
+import ./testing/games { sample_nests }
+import ./testing/readings { forecast_heat, lanes, present_heat, prompt, stars_won, turn, verdict }
+import ./testing/selectors { all_spots, target, targets }
+import ./testing/steps { Way, confirm, move, run_out_the_day, try_out }
 
 with test_tabs
 
@@ -195,7 +195,7 @@ test "hints from dawn win at par, and that's the result that's saved" {
   var day = Day(id.puzzle().dawn)
   while not day.left_alone().is_won() { follow_a_hint(tab, edit day) }
   finish(tab, edit day)
-  expect tab.name_of(css(".outcome .stars")) == "3 of 3 stars"
+  expect stars_won(tab) == "3 of 3 stars"
   expect tab.stored(:local, "records")
     == "\{\"fewest_moves\":\{\"{id.slug()}\":{id.puzzle().par()}}}"
 }

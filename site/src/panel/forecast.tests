@@ -1,5 +1,6 @@
 import test_tabs { BrowserTab, css, open_tab, wait }
-import ../playing { move, pass, prompt, turn }
+import ../testing/readings { prompt, turn }
+import ../testing/steps { move, pass }
 
 with test_tabs
 

@@ -1,8 +1,9 @@
-import test_tabs { css, open_blank_tab, open_tab, wait }
-import ../playing {
-  blocked, edit_button, go_to, move, plan_for_the_queen, plug_the_spring, premise, run_out_the_day,
-  score, stars_won, to_come, turn, verdict,
-}
+import test_tabs { css, open_tab, wait }
+import ../testing/devices { open_touch_screen }
+import ../testing/games { plan_for_the_queen, plug_the_spring }
+import ../testing/readings { blocked, premise, score, stars_won, to_come, turn, verdict }
+import ../testing/selectors { edit_button }
+import ../testing/steps { go_to, move, run_out_the_day }
 
 with test_tabs
 
@@ -76,9 +77,7 @@ test "the focus stays with a move, all the way to turn 12" {
 }
 
 test "quick taps all count" {
-  tab = open_blank_tab()
-  tab.add_touch_screen()
-  tab.visit("/")
+  tab = open_touch_screen("/")
   for spot in ["Pip in the West porch", "Attic", "Attic", "Go to turn 1", "Later", "Later"] {
     tab.tap(spot)
   }

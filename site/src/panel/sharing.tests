@@ -1,13 +1,14 @@
 // Copying a link, and what a friend finds at it.
-import test_tabs { BrowserTab, css, open_blank_tab, open_tab, wait }
-import ../playing {
-  blocked, edit_button, go_to, move, pass, plan_for_the_queen, play_button, plug_the_spring, prompt,
-  run_out_the_day, score, stars_won, to_come, turn, verdict,
+import test_tabs { BrowserTab, css, open_tab, wait }
+import ../testing/devices { open_touch_screen }
+import ../testing/games { plan_for_the_queen, plug_the_spring, queen_link, welcome }
+import ../testing/readings {
+  blocked, play_button, prompt, score, stars_won, to_come, turn, verdict,
 }
+import ../testing/selectors { edit_button }
+import ../testing/steps { go_to, move, pass, run_out_the_day }
 
 with test_tabs
-
-const queen_link = "/?nest=10&plan=c0.2-c2.0-c1.3-s11.14-w-w-w-w-w-w-w-w-end"
 
 // The link without its site, which it has to have, but which differs between a test's browsers.
 fn path_of(link: Str) -> Text {
@@ -26,7 +27,7 @@ fn copied_link(tab: BrowserTab) -> Text {
 
 fn send(tab: BrowserTab) -> BrowserTab {
   friend = open_tab(copied_link(tab), browser: "friend")
-  expect prompt(friend) == "This plan came from a link." and turn(friend) == 0
+  expect prompt(friend) == welcome and turn(friend) == 0
   friend
 }
 
@@ -101,9 +102,7 @@ test "there's nothing to copy until the plan has a move" {
 }
 
 test "a finger or the keys can copy, and a move that's pointed at stays out of the link" {
-  tab = open_blank_tab()
-  tab.add_touch_screen()
-  tab.visit(queen_link)
+  tab = open_touch_screen(queen_link)
   for spot in ["Una in the Nursery", "Cellar"] { tab.tap(spot) }
   key = each("", "enter", "space")
   if key == "" {

@@ -1,9 +1,8 @@
 import random
 import test_tabs { css, open_tab }
-import ../playing {
-  follow_hints, go_to, move, pass, prompt, run_out_the_day, score, stars_won, turn,
-}
 import ../rules/samples { can_win, played_at_random }
+import ../testing/readings { in_hand, prompt, score, stars_won, turn }
+import ../testing/steps { follow_hints, go_to, move, pass, run_out_the_day }
 import ./campaign { levels }
 
 test "after a stray first move, following the hints still wins" {
@@ -58,7 +57,7 @@ test "a hint sets up its move and shows its forecast, without making it" with te
   pass(tab, 1)
   tab.click("Hint")
   expect prompt(tab) == "Plug the east door, and then let the day run."
-  expect tab.name_of(css(".target[aria-pressed=true]")) == "Plug in the East porch–Pantry tunnel"
+  expect in_hand(tab) == "Plug in the East porch–Pantry tunnel"
   expect tab.is_visible("All hatch together on turn 9!")
 }
 
@@ -125,7 +124,7 @@ test "once the brood is lined up, a hint asks for no more moves" with test_tabs 
   pass(tab, 1)
   move(tab, "Moss in the West porch", "Hall")
   move(tab, "Plug in the Hall–Cellar tunnel", "The Attic–West porch tunnel")
-  expect prompt(tab).starts_with("They're lined up.") and tab.is_visible("2 moves · par 1")
+  expect prompt(tab).starts_with("They're lined up.") and score(tab) == "2 moves · par 1"
   tab.click("Hint")
   expect prompt(tab) == "There's nothing left to do but let the day run."
 }
@@ -133,25 +132,22 @@ test "once the brood is lined up, a hint asks for no more moves" with test_tabs 
 test "hints don't cost a star when one more move would make par" with test_tabs {
   tab = open_tab("/?nest=4")
   move(tab, "Odo in the Cellar", "West porch")
-  for _ in 2..=12 {
-    for key in ["h", "n"] { tab.press(key) }
-  }
-
-  expect tab.name_of(css(".outcome .stars")) == "3 of 3 stars"
+  follow_hints(tab)
+  expect stars_won(tab) == "3 of 3 stars"
 }
 
 test "hints find two moves that win, though both come late in the day" with test_tabs {
   tab = open_tab("/?nest=6")
   pass(tab, 1)
   follow_hints(tab)
-  expect stars_won(tab) == "3 of 3 stars" and tab.is_visible("2 moves · par 2")
+  expect stars_won(tab) == "3 of 3 stars" and score(tab) == "2 moves · par 2"
 }
 
 test "hints find two moves that win, though the page is reloaded before each" with test_tabs {
   tab = open_tab("/?nest=8")
   move(tab, "Plug in the East porch–Pantry tunnel", "The top door")
   follow_hints(tab, reloads: each(false, true))
-  expect stars_won(tab) == "3 of 3 stars" and tab.is_visible("3 moves · par 3")
+  expect stars_won(tab) == "3 of 3 stars" and score(tab) == "3 moves · par 3"
 }
 
 test "a hint doesn't say to undo when two moves would win" with test_tabs {
@@ -159,12 +155,12 @@ test "a hint doesn't say to undo when two moves would win" with test_tabs {
   move(tab, "Plug in the East porch–Pantry tunnel", "The east door")
   tab.click("Hint")
   expect prompt(tab) == "Plug the top door. You'll need 1 more move after that."
-  expect tab.name_of(css(".target[aria-pressed=true]")) == "Plug in the east door"
+  expect in_hand(tab) == "Plug in the east door"
   for key in ["n", "h", "n", "h"] { tab.press(key) }
   expect turn(tab) == 3 and prompt(tab) == "Plug the west door, and then let the day run."
   follow_hints(tab)
   expect tab.has_text(css(".outcome"), "hatched together on turn 9!")
-  expect stars_won(tab) == "2 of 3 stars" and tab.is_visible("3 moves · par 2")
+  expect stars_won(tab) == "2 of 3 stars" and score(tab) == "3 moves · par 2"
 }
 
 test "a plan of four moves is only said to be known" with test_tabs {
@@ -172,7 +168,7 @@ test "a plan of four moves is only said to be known" with test_tabs {
   tab.click("Hint")
   expect prompt(tab)
     == "Carry Pip to the West porch. The nurses know a way with 3 more moves after that."
-  expect tab.is_visible("0 moves · par 4")
+  expect score(tab) == "0 moves · par 4"
   for key in ["n", "h"] { tab.press(key) }
   expect prompt(tab) == "Carry Bea to the Attic. You'll need 2 more moves after that."
 }

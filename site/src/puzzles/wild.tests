@@ -1,6 +1,7 @@
 import test_tabs { css, open_tab }
-import ../playing { follow_hints, prompt, residents, stars_won }
 import ../rules/samples { can_win }
+import ../testing/readings { in_hand, prompt, residents, score, stars_won }
+import ../testing/steps { follow_hints }
 
 test "every wild nest is won by its solution, and not by waiting" (seed: u32) {
   puzzle = wild_nest(seed)
@@ -49,7 +50,7 @@ test "a wild nest's heading and lesson give the fewest moves that win it" with t
   ]
   (seed, fewest, moves) = cases[each(0..5)]
   tab = open_tab("/?nest=wild-{seed}")
-  expect tab.texts(css(".score")) == ["0 moves · par {fewest}"]
+  expect score(tab) == "0 moves · par {fewest}"
   expect tab.is_visible(
     "This nest was dug by chance. It can be won in {moves}. Its address will bring a friend to the same one."
   )
@@ -61,10 +62,10 @@ test "hints from dawn make a wild par of one" with test_tabs {
   expect prompt(tab) == "Wait a turn. You'll need 1 more move after that."
   for key in ["n", "h", "n", "h", "n", "h"] { tab.press(key) }
   expect prompt(tab) == "Plug the spring tunnel, and then let the day run."
-  expect tab.name_of(css(".target[aria-pressed=true]")) == "Plug in the Attic–West porch tunnel"
+  expect in_hand(tab) == "Plug in the Attic–West porch tunnel"
   follow_hints(tab)
   expect tab.is_visible("All 6 hatched together on turn 7!") and stars_won(tab) == "3 of 3 stars"
-  expect tab.texts(css(".score")) == ["1 move · par 1"]
+  expect score(tab) == "1 move · par 1"
 }
 
 test "a win that was saved under par 3 is kept, with its stars by the true par" with test_tabs {
@@ -77,7 +78,7 @@ test "a win that was saved under par 3 is kept, with its stars by the true par" 
   tab.store(:local, "records", `{"fewest_moves":{"wild-9":3,"wild-2":4}}`)
   tab.visit("/?nest=wild-9")
   expect tab.is_visible("All 6 hatched together on turn 7!") and stars_won(tab) == "2 of 3 stars"
-  expect tab.texts(css(".score")) == ["3 moves · par 1"]
+  expect score(tab) == "3 moves · par 1"
   expect tab.stored(:local, "records") == `{"fewest_moves":{"wild-9":3,"wild-2":4}}`
 }
 
@@ -92,5 +93,5 @@ test "hints still know the three moves that a nest was dug around" with test_tab
   tab = open_tab("/?nest=wild-449")
   tab.click("Wait a turn")
   follow_hints(tab)
-  expect stars_won(tab) == "2 of 3 stars" and tab.is_visible("3 moves · par 2")
+  expect stars_won(tab) == "2 of 3 stars" and score(tab) == "3 moves · par 2"
 }

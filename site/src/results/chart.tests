@@ -2,10 +2,10 @@
 // should say is worked out here, from nothing but each larva's growth and chamber on each turn.
 import json
 import test_tabs { BrowserTab, css, open_blank_tab, role }
-import ../playing { sample_nests }
 import ../puzzles/catalog { PuzzleId }
 import ../puzzles/mounds { Mound }
 import ../rules/samples { played_at_random }
+import ../testing/games { sample_nests }
 
 with test_tabs
 

@@ -1,14 +1,23 @@
-import test_tabs { css, open_tab }
-import ../playing { line, move, pass, plan_for_the_queen, run_out_the_day, turn }
+import test_tabs { BrowserTab, css, open_tab }
+import ../testing/games { plan_for_the_queen }
+import ../testing/readings { stars_won, turn }
+import ../testing/steps { move, pass, run_out_the_day }
 
 with test_tabs
+
+// Where a larva's line is on each turn of the chart, without any corners between the turns.
+fn line(tab: BrowserTab, name: Str) -> Text {
+  turns = tab.texts(css("text.turn")).map(it => tab.attribute(css("text.turn", text: it), "x"))
+  points = tab.attribute(css("[data-larva={name}] polyline"), "points") else panic("it has no line")
+  points.words().list().filter(point => turns.any(x => x == point.cut(',').0)).join(" ")
+}
 
 test "a win is charted, with every line ending at maturity" {
   tab = open_tab("/")
   move(tab, "Pip in the West porch", "Attic")
   pass(tab, 4)
   expect tab.is_visible("All 3 hatched together on turn 5!")
-  expect tab.name_of(css(".outcome .stars")) == "3 of 3 stars"
+  expect stars_won(tab) == "3 of 3 stars"
 
   // Pip grew 13, 15, 17, 19, 22 and 25, and the axis has 15 pixels to a unit.
   expect tab.texts(css("text.level")) == ["12", "16", "20", "24"]

@@ -1,5 +1,5 @@
 import test_tabs { css, open_tab, wait }
-import ../playing { move }
+import ../testing/steps { move }
 
 with test_tabs
 

@@ -1,5 +1,5 @@
 import test_tabs { css, open_tab }
-import ../playing { turn }
+import ../testing/readings { turn }
 
 with test_tabs
 
