@@ -1,26 +1,13 @@
+// The games and the best results that the browser keeps.
 import random
-import test_tabs { BrowserTab, css, open_tab }
+import test_tabs { BrowserTab, open_tab }
 import ./testing/games { plan_for_the_queen }
-import ./testing/readings { best_stars, play_button, premise, residents, score, turn, verdict }
+import ./testing/readings {
+  best_stars, play_button, premise, residents, score, stars_won, turn, verdict,
+}
 import ./testing/steps { go_to, move, pass }
 
 with test_tabs
-
-test "a link opens its nest at dawn with an empty hand, and Back returns" {
-  tab = open_tab("/")
-  pass(tab, 1)
-  tab.click("Pip in the West porch")
-  tab.click("Nest 4")
-  expect tab.texts(css("h2")) == ["Cold Feet"] and turn(tab) == 0
-  expect tab.count(css(".target.open")) == 0 and score(tab) == "0 moves · par 2"
-  tab.back()
-  expect tab.texts(css("h2")) == ["The Laggard"]
-}
-
-test "an address that names no nest opens the first" {
-  tab = open_tab("/?nest={each("0", "11", "-1", "queen", "wild-", "wild-99999999999", "")}")
-  expect tab.texts(css("h2")) == ["The Laggard"]
-}
 
 test "a later visit picks up where the last left off" {
   tab = open_tab("/?nest=2")
@@ -203,4 +190,18 @@ test "a saved plan that doesn't fit its nest or its game is dropped, and the gam
   tab.reload()
   expect turn(tab) == 1 and premise(tab) == "If you leave the nest alone"
   expect tab.is_visible("Pip in the West porch")
+}
+
+test "a win that was saved under par 3 is kept, with its stars by the true par" {
+  tab = open_tab("/")
+  tab.store(
+    :local,
+    "bookmark",
+    `{"nest":"wild-9","moves":["wait",{"shift":[4,10]},{"carry":[3,3]},"wait",{"carry":[5,5]},"wait","wait"],"set_aside":{}}`,
+  )
+  tab.store(:local, "records", `{"fewest_moves":{"wild-9":3,"wild-2":4}}`)
+  tab.visit("/?nest=wild-9")
+  expect tab.is_visible("All 6 hatched together on turn 7!") and stars_won(tab) == "2 of 3 stars"
+  expect score(tab) == "3 moves · par 1"
+  expect tab.stored(:local, "records") == `{"fewest_moves":{"wild-9":3,"wild-2":4}}`
 }

@@ -28,3 +28,8 @@ test "where two moves would win, on any turns, the search takes no more" (
     expect solve(day).map(win => count_moves(win.moves[day.turn()..])) == fewest
   }
 }
+
+test "the search finds a win by itself, even one that takes three or four moves" {
+  set_time_limit(120s)
+  expect solve(Day(levels[each(0..levels.size)].dawn)) is not none
+}

@@ -1,11 +1,37 @@
-// What Back and Forward show.
+// Which nest an address opens, and what Back and Forward show.
 import random
 import test_tabs { BrowserTab, css, open_tab, wait }
 import ./testing/games { queen_link }
-import ./testing/readings { score, turn, verdict }
+import ./testing/readings { residents, score, turn, verdict }
 import ./testing/steps { move, pass, play_a_hint }
 
 with test_tabs
+
+test "a nest's number opens it at dawn with an empty hand, and Back returns" {
+  tab = open_tab("/")
+  pass(tab, 1)
+  tab.click("Pip in the West porch")
+  tab.click("Nest 4")
+  expect tab.texts(css("h2")) == ["Cold Feet"] and turn(tab) == 0
+  expect tab.count(css(".target.open")) == 0 and score(tab) == "0 moves · par 2"
+  tab.back()
+  expect tab.texts(css("h2")) == ["The Laggard"]
+}
+
+test "an address that names no nest opens the first" {
+  tab = open_tab("/?nest={each("0", "11", "-1", "queen", "wild-", "wild-99999999999", "")}")
+  expect tab.texts(css("h2")) == ["The Laggard"]
+}
+
+test "a wild nest's address opens the same nest for someone else" {
+  tab = open_tab("/")
+  tab.click("Dig a wild nest")
+  expect tab.has_text(css("h2"), "Wild Nest")
+  first = residents(tab)
+  expect residents(open_tab(tab.address(), browser: "friend")) == first
+  tab.click("Dig a wild nest")
+  expect residents(tab) != first
+}
 
 // Only Chromium keeps a page that has been left, and measuring something moves a test there.
 fn open_in_chromium(address: Str) -> BrowserTab {
