@@ -1,7 +1,6 @@
-import random
 import test_tabs { BrowserTab, css, open_tab, wait }
 import ./testing/games { queen_link }
-import ./testing/readings { forecast_heat, lanes, present_heat, turn }
+import ./testing/readings { turn }
 
 with test_tabs
 
@@ -114,32 +113,6 @@ test "Copy link shares one row with its neighbors, and its news moves and hides 
 fn bottom(tab: BrowserTab, selector: Str) -> F64 {
   box = tab.bounding_box(css(selector))
   box.y + box.height
-}
-
-fn any_of(tab: BrowserTab, selector: Str, edit dice: random.Rng) -> Text? {
-  places = List.filled_by(
-    tab.count(css(".target")),
-    index => css("{selector}:nth-last-child({index + 1})"),
-  )
-  dice.choice(places.filter(place => tab.count(place) == 1))
-}
-
-test "through whole games of random moves, the page's forecast is what then happens" {
-  set_time_limit(120s)
-  nest = each(1..=10)
-  tab = open_tab("/?nest={nest}")
-  var dice = random.new(nest)
-  while any_of(tab, ".useful", edit dice) is some(source) {
-    tab.click(source)
-    goal = any_of(tab, ".open", edit dice) else "Wait a turn"
-    tab.hover(goal)
-    (foretold_heat, foretold_lanes, before) = (forecast_heat(tab), lanes(tab), turn(tab))
-    tab.click(goal)
-    expect turn(tab) == before + 1 and present_heat(tab) == foretold_heat
-    expect tab.is_visible(css(".outcome")) or lanes(tab) == foretold_lanes
-  }
-
-  expect tab.is_visible(css(".outcome"))
 }
 
 test "random clicking breaks nothing" {

@@ -58,8 +58,8 @@ fn play(tab: BrowserTab, edit day: Day, move: Move, last_step: fn()) {
   }
 }
 
-fn spot_that_is(tab: BrowserTab, nest: Nest, state: Str) -> Spot? {
-  all_spots(nest).first_where(spot => tab.count(target(nest, spot, state: state)) == 1)
+fn spots_that_are(tab: BrowserTab, nest: Nest, state: Str) -> List<Spot> {
+  all_spots(nest).filter(spot => tab.count(target(nest, spot, state: state)) == 1)
 }
 
 fn follow_a_hint(tab: BrowserTab, edit day: Day) {
@@ -72,8 +72,8 @@ fn follow_a_hint(tab: BrowserTab, edit day: Day) {
 
   move = allowed_move(
     day.now(),
-    spot_that_is(tab, day.now(), "[aria-pressed=true]"),
-    spot_that_is(tab, day.now(), ".aimed"),
+    spots_that_are(tab, day.now(), "[aria-pressed=true]").first(),
+    spots_that_are(tab, day.now(), ".aimed").first(),
   ) else :wait
   expect not prompt(tab).contains("undo")
   play(tab, edit day, move, () => tab.press("n"))
@@ -144,6 +144,24 @@ test "however a game is played, each move and the outcome are as they were forec
   }
 
   finish(tab, edit day)
+}
+
+test "through whole games of random moves, the page's forecast is what then happens" {
+  set_time_limit(120s)
+  number = each(1..=10)
+  tab = open_tab("/?nest={number}")
+  var day = Day(PuzzleId.level(number).puzzle().dawn), dice = random.new(number)
+
+  // The moves are chosen from the spots that the page marks.
+  while dice.choice(spots_that_are(tab, day.now(), ".useful")) is some(from) {
+    tab.click(target(day.now(), from))
+    to = dice.choice(spots_that_are(tab, day.now(), ".open"))
+    goal = to.map(spot => target(day.now(), spot)) else "Wait a turn"
+    tab.hover(goal)
+    play(tab, edit day, allowed_move(day.now(), from, to) else :wait, () => tab.click(goal))
+  }
+
+  expect tab.is_visible(css(".outcome"))
 }
 
 test "each kind of verdict is followed by its outcome" {

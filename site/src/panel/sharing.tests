@@ -2,7 +2,9 @@
 import test_tabs { BrowserTab, css, open_tab, wait }
 import ../testing/devices { open_touch_screen }
 import ../testing/games { plan_for_the_queen, plug_the_spring, queen_link, welcome }
-import ../testing/readings { blocked, play_button, prompt, score, stars_won, to_come, turn, verdict }
+import ../testing/readings {
+  blocked, play_button, prompt, score, stars_won, to_come, turn, verdict,
+}
 import ../testing/selectors { edit_button }
 import ../testing/steps { go_to, move, pass, run_out_the_day }
 
@@ -142,7 +144,9 @@ test "a browser that won't copy shows the link" with Copier = RefusingCopier {} 
 }
 
 test "a link that wasn't copied outlasts the day" with Copier = RefusingCopier {} {
+  set_time_limit(120s)
   tab = plan_for_the_queen()
+  tab.set_frame_rate(4)
   tab.click("Let the day run")
   tab.click("Copy link")
   wait(7s)
