@@ -204,6 +204,20 @@ test "a hinted wait changes nothing until it's played, and then drops the plan" 
   expect stars_won(tab) == "3 of 3 stars"
 }
 
+test "a click that's refused dismisses a hinted wait, and brings the plan back" {
+  tab = open_tab("/?nest=wild-9")
+  plug_the_spring(tab)
+  go_to(tab, 1)
+  tab.click("Hint")
+  expect prompt(tab).starts_with("Wait a turn.")
+  expect verdict(tab) == "Hatching runs from turn 7 to past dusk."
+  tab.click("The top door")
+  expect premise(tab) == "If you follow the plan"
+  expect verdict(tab) == "Hatching runs from turn 4 to turn 7."
+  tab.press("n")
+  expect score(tab) == "1 move · par 1"
+}
+
 const warning = "Carry Pip to the Attic, and then let the day run. This will replace your plan."
 
 // Nest 1 at dawn, with its hint showing, and a move on turn 2 that would spoil it.

@@ -2,8 +2,8 @@
 import random
 import test_tabs { BrowserTab, css, open_tab, wait }
 import ./testing/games { queen_link }
-import ./testing/readings { residents, score, turn, verdict }
-import ./testing/steps { move, pass, play_a_hint }
+import ./testing/readings { coming_turn, prompt, residents, score, to_come, turn, verdict }
+import ./testing/steps { follow_hints, move, pass, play_a_hint }
 
 with test_tabs
 
@@ -31,6 +31,32 @@ test "a wild nest's address opens the same nest for someone else" {
   expect residents(open_tab(tab.address(), browser: "friend")) == first
   tab.click("Dig a wild nest")
   expect residents(tab) != first
+}
+
+test "Next nest leads from the last numbered nest to the wild ones, and round them" {
+  set_time_limit(120s)
+  (from, to) = each(("10", 1), ("wild-9", 10), ("wild-4294967295", 1))
+  tab = open_tab("/?nest={from}")
+  follow_hints(tab)
+  tab.click("Next nest")
+  expect tab.address() == "/?nest=wild-{to}" and tab.texts(css("h2")) == ["Wild Nest {to}"]
+  if to == 1 { expect score(tab) == "0 moves · par 3" }
+}
+
+test "an address with no nest opens the one that was last saved, and not last looked at" {
+  tab = open_tab("/?nest=wild-9")
+  pass(tab, 1)
+  tab.visit("/?nest=3")
+  for nameless in ["/", "/?nest=wild-4294967296"] {
+    tab.visit(nameless)
+    expect tab.address() == "/?nest=wild-9" and coming_turn(tab) == 2
+    expect prompt(tab) == "Pick up a larva or a plug, or let a turn pass."
+    expect tab.count(css(".toast")) == 0
+  }
+
+  tab.visit(queen_link)
+  tab.visit("/")
+  expect tab.address() == "/?nest=10" and coming_turn(tab) == 1 and to_come(tab).size == 4
 }
 
 // Only Chromium keeps a page that has been left, and measuring something moves a test there.

@@ -183,3 +183,31 @@ test "a link's toast goes after a while, or as soon as it's out of date" {
   wait(1s)
   expect tab.count(css(".toast")) == 0
 }
+
+test "only a small window gets a toast, and OK leaves the prompt its message" {
+  laptop = open_window(queen_link, 1366, 768)
+  expect prompt(laptop) == welcome and laptop.count(css(".toast")) == 0
+
+  phone = open_window(queen_link, 375, 667)
+  expect phone.has_text(css(".toast"), welcome)
+  phone.click("OK")
+  wait(1s)
+  expect prompt(phone) == welcome and phone.count(css(".toast")) == 0
+}
+
+test "over a finished game, a bad link's toast has no OK, and only time takes it away" {
+  tab = open_window("/?nest=1", 1366, 768)
+  tab.set_frame_rate(4)
+  pass(tab, 8)
+  tab.visit("/?nest=1&plan=c0.2")
+  expect tab.has_text(css(".toast"), apology) and not tab.is_visible("OK")
+
+  // N changes nothing once the day is over, so the address keeps its plan.
+  tab.press("n")
+  expect tab.address() == "/?nest=1&plan=c0.2"
+  tab.click("Undo")
+  wait(1s)
+  expect tab.has_text(css(".toast"), apology) and tab.address() == "/?nest=1"
+  wait(10s)
+  expect tab.count(css(".toast")) == 0
+}

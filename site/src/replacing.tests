@@ -1,8 +1,8 @@
 // The question that's asked before a link's plan replaces the player's own game.
 import test_tabs { BrowserTab, css, open_tab, wait }
 import ./commands
-import ./testing/games { queen_link }
-import ./testing/readings { premise, score, stars_won, to_come, turn, verdict }
+import ./testing/games { queen_link, welcome }
+import ./testing/readings { coming_turn, premise, prompt, score, stars_won, to_come, turn, verdict }
 import ./testing/selectors { edit_button }
 import ./testing/steps { Way, confirm, go_to, move, pass, run_out_the_day, try_out }
 
@@ -59,6 +59,27 @@ test "a game of only waits is replaced without a question" {
   tab.visit(queen_link)
   tab.press("n")
   expect not tab.is_visible(question) and tab.is_visible("Pip in the West porch")
+}
+
+test "a link of only waits is asked about too, and has nothing to undo" {
+  tab = open_tab("/?nest=10")
+  move(tab, "Una in the Nursery", "Cellar")
+  link = "/?nest=10&plan=w-w-w-w-w-w-w-w-w-w-w-w-end"
+  tab.visit(link)
+  expect prompt(tab) == welcome and premise(tab) == "If you leave the nest alone"
+  for button in ["Undo", "Restart", "Copy link"] { expect tab.is_disabled(button) }
+  (shown, saved) = (tab.screen(), tab.stored(:local, "bookmark"))
+  tab.press("u")
+  expect tab.screen() == shown and tab.stored(:local, "bookmark") == saved and tab.address() == link
+
+  tab.press("n")
+  expect tab.is_visible(question)
+  tab.click("Replace it")
+  for _ in 0..2 {
+    expect coming_turn(tab) == 2 and score(tab) == "0 moves · par 4"
+    expect verdict(tab) == "Hatching runs from turn 5 to turn 11."
+    tab.reload()
+  }
 }
 
 // Takes the same steps in two browsers. One has nothing to lose, and shows what they're meant to

@@ -1,6 +1,9 @@
-import test_tabs { css, open_tab }
+import test_tabs { css, open_tab, wait }
 import ./testing/devices { open_touch_screen }
-import ./testing/readings { prompt, residents, thermometers, turn }
+import ./testing/games { queen_link }
+import ./testing/readings {
+  coming_turn, prompt, residents, score, thermometers, to_come, turn, verdict,
+}
 import ./testing/steps { move, pass }
 
 with test_tabs
@@ -67,6 +70,19 @@ test "a click that does nothing says why" {
   expect prompt(tab) == "That one has hatched, and won't be carried."
 }
 
+test "a plug stays in hand after a click that's refused" {
+  tab = open_tab("/?nest=3")
+  expect prompt(tab) == "Pick up a larva or a plug, or let a turn pass."
+  tab.click("The top door")
+  expect prompt(tab) == "There's no plug in that tunnel to pick up."
+  tab.click("Plug in the west door")
+  expect prompt(tab) == "Where should the plug go? Try a marked tunnel, and watch the forecast."
+  tab.click("Cellar")
+  expect prompt(tab) == "Larvae go in chambers, and plugs go in tunnels."
+  tab.click("The top door")
+  expect score(tab) == "1 move · par 1" and verdict(tab) == "Hatching runs from turn 7 to turn 9."
+}
+
 test "Undo takes back a turn and empties the hand, and Restart goes back to dawn" {
   tab = open_tab("/")
   at_dawn = (residents(tab), thermometers(tab))
@@ -102,4 +118,19 @@ test "a larva with nowhere to go says so" {
   tab = open_tab("/?nest={nest}")
   tab.click(larva)
   expect prompt(tab) == "Bea has no open way to an empty chamber. Try shifting a plug."
+}
+
+test "Escape stops a running day, and so does a hint" {
+  tab = open_tab(queen_link)
+  tab.click("Let the day run")
+  tab.press("escape")
+  wait(2s)
+  expect coming_turn(tab) == 2 and to_come(tab).size == 3
+
+  tab.click("Let the day run")
+  tab.press("h")
+  wait(2s)
+  expect coming_turn(tab) == 3
+  expect prompt(tab)
+    == "Carry Moss to the Hall. You'll need 1 more move after that. This will replace your plan."
 }

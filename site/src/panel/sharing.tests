@@ -117,6 +117,13 @@ test "a finger or the keys can copy, and a move that's pointed at stays out of t
   expect play_button(tab) == "Carry Una to the Cellar" and turn(tab) == 0
 }
 
+test "nothing else that was in a link's address is copied, or outlasts the first move" {
+  tab = open_tab("/?from=chat&plan=c0.2-c2.0-c1.3-s11.14-w-w-w-w-w-w-w-w-end&nest=10")
+  expect prompt(tab) == welcome and to_come(tab).size == 4 and copied_link(tab) == queen_link
+  tab.press("n")
+  expect tab.address() == "/?nest=10" and score(tab) == "1 move · par 4"
+}
+
 test "a running day runs on" {
   tab = plan_for_the_queen()
   tab.click("Let the day run")

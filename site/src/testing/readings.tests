@@ -32,6 +32,8 @@ pub fn premise(tab: BrowserTab) -> Text { tab.texts(css(".forecast h3")).join(""
 
 pub fn verdict(tab: BrowserTab) -> Text { tab.texts(css(".verdict")).join("") }
 
+pub fn coming_turn(tab: BrowserTab) -> Int? { tab.texts(css(".coming")).join("").to_int() }
+
 // Each larva's whole row in the forecast, with both the past turns and the future ones.
 pub fn lanes(tab: BrowserTab) -> List<Text> { tab.texts(css(".step, .hatch")) }
 
