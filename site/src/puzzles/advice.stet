@@ -77,16 +77,8 @@ pub fn Adviser.advise(edit self, day: Day) -> Advice {
   claim @knows_a_win_by(result, day)
   claim if result is :play(move, _) { day.now().refusal(move) is none }
 
-  // Nobody who would win by waiting is told that they need another move.
-  claim if day.forecast(:wait) returns left_alone and left_alone.is_won() {
-    result == :play(:wait, 0)
-  } by {
-    prove if day.forecast(:wait) returns win and win.is_won() {
-      day.can_end_in(win) and win.moves_after(day.turn()) == 0 and result.counts_at_most(0)
-    }
-  }
-
-  // Nobody who can win in two more moves is told to undo, or to make more than the fewest.
+  // Nobody who can win in two more moves is told to undo, or to make more than the fewest. So
+  // whoever would win by waiting is told to wait.
   claim every win: Day {
     if day.can_end_in(win) and win.moves_after(day.turn()) <= 2 {
       result.counts_at_most(win.moves_after(day.turn()))

@@ -4,7 +4,7 @@ import ../rules/samples { can_win }
 test "each level is won by its solution" {
   level = levels[each(0..levels.size)]
   day = Day(level.dawn).followed_by(level.solution) else panic("a move was refused")
-  expect day.forecast(:wait).is_won()
+  expect day.left_alone().is_won()
 }
 
 // These turns come from a separate model of the rules. 0 stands for a larva that never hatches.
@@ -14,7 +14,7 @@ test "each level's brood hatches apart if it's left alone" {
     [10, 11, 10, 6, 12], [11, 7, 0, 9, 0], [8, 9, 8, 8, 12, 4], [5, 7, 11, 8, 9, 8],
   ]
   for index, level in levels {
-    day = Day(level.dawn).forecast(:wait)
+    day = Day(level.dawn).left_alone()
     expect List.filled_by(level.dawn.brood.size, larva => day.hatch_turn(larva) else 0)
       == expected[index]
   }

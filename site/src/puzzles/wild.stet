@@ -3,7 +3,7 @@
 import random { Rng }
 import ../rules/day { Day, count_moves }
 import ../rules/larva { Growth, maturity }
-import ../rules/nest { Move, Nest }
+import ../rules/nest { Nest }
 import ./mounds { Mound, chimney, citadel, hillock, ring }
 import ./puzzle { Puzzle }
 import ./solver { short_win, shortfall }

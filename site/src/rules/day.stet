@@ -94,16 +94,14 @@ pub fn Day.rewind(edit self, turn: Size) {
   @moves.truncate(turn)
 }
 
-// The whole day, if this move is made now and the nest is then left alone.
-pub fn Day.forecast(self, move: Move) -> Day {
-  require @now().refusal(move) is none
+// The whole day, if every turn that's left is spent waiting.
+pub fn Day.left_alone(self) -> Day {
   claim terminates
   claim never panics
   claim result.now().is_over()
-  claim goes_on_with(self, move, result)
+  claim if @now().is_over() { result == self } else { goes_on_with(self, :wait, result) }
 
   var future = self
-  _ = future.play(move)
   while not future.now().is_over() {
     decreases last_turn - future.now().turn
 
@@ -111,10 +109,6 @@ pub fn Day.forecast(self, move: Move) -> Day {
   }
 
   future
-}
-
-pub fn Day.left_alone(self) -> Day {
-  if @now().is_over() { self } else { @forecast(:wait) }
 }
 
 // The finished day, if making these moves and then waiting wins it.
@@ -151,30 +145,6 @@ pub spec fn goes_on_with(day: Day, move: Move, later: Day) -> Bool {
           :wait
         })
     })
-}
-
-// Whoever makes a move, and then waits for any number of turns, finds the nest just as the forecast
-// for that move had it: every temperature, every plug and every larva.
-pub proof fn forecast_comes_true(day: Day, move: Move, later: Day) {
-  require day.now().refusal(move) is none and goes_on_with(day, move, later)
-  claim day.forecast(move).nests.get(later.turn()) == later.now()
-
-  same_moves_same_nest(day.forecast(move), later, min(day.forecast(move).turn(), later.turn()))
-}
-
-// If they wait until the day is over, it has ended on the forecast turn, with the forecast verdict.
-pub proof fn verdict_comes_true(day: Day, move: Move, finished: Day) {
-  require day.now().refusal(move) is none and goes_on_with(day, move, finished)
-  require finished.now().is_over()
-  claim day.forecast(move).nests == finished.nests
-  claim day.forecast(move).is_won() == finished.is_won()
-
-  forecast_comes_true(day, move, finished)
-  prove every turn in 0..=finished.turn() {
-    day.forecast(move).nests[turn] == finished.nests[turn]
-  } by {
-    same_moves_same_nest(day.forecast(move), finished, turn)
-  }
 }
 
 pub proof fn same_moves_same_nest(one: Day, other: Day, turn: Size) {

@@ -1,16 +1,18 @@
 import ./samples { burrow }
 
 test "a day is won only if the whole brood hatches on one turn" {
-  together = Day(burrow(18, 22)).forecast(:wait)
+  together = Day(burrow(18, 22)).left_alone()
   expect together.hatch_turn(0) == 2 and together.hatch_turn(1) == 2 and together.is_won()
 
-  apart = Day(burrow(21, 22)).forecast(:wait)
+  apart = Day(burrow(21, 22)).left_alone()
   expect apart.hatch_turn(0) == 1 and apart.hatch_turn(1) == 2 and not apart.is_won()
   expect apart.first_hatch_turn() == 1
 }
 
 test "a day that ends with nobody hatched is lost" {
-  day = Day(burrow(0, 0)).forecast(:shift(3, 0))
+  var morning = Day(burrow(0, 0))
+  expect morning.play(:shift(3, 0))
+  day = morning.left_alone()
   expect day.turn() == 12 and day.first_hatch_turn() is none and not day.is_won()
 }
 

@@ -1,6 +1,6 @@
 // The nest at one moment, and the turn that takes it to the next.
 import json { Json }
-import ./heat { Heat, Tunnel, can_dig, gain, seep }
+import ./heat { Heat, Tunnel, can_dig, seep }
 import ./larva { Climate, Larva, climate }
 import ./routes { can_walk, route }
 import ./sun { Turn, last_turn }
