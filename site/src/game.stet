@@ -8,6 +8,7 @@ import ./rules/day { Day, goes_on_with, same_moves_same_day }
 import ./rules/nest { Move, Nest, Refusal }
 import ./rules/plan { Edit, Plan, plan_comes_true, unless_blocked }
 import ./rules/sun { last_turn }
+import ./saved_game { SavedGame }
 import ./spots { Spot, allowed_move, can_lift, ends_of }
 
 // `held` is where the larva or the plug in hand came from, and `aim` is where it's being tried.
@@ -51,62 +52,66 @@ spec fn went_as_forecast(before: Game, after: Game) -> Bool {
     and after.forecast() == before.forecast()
 }
 
-// Takes up a game after these moves, or at dawn if they can't all be played. Nothing is to come
-// unless `planned` fits them.
-pub fn Game.new(id: PuzzleId, moves: [Move], planned: [Move]) -> Game {
+// Takes up a saved game, or starts at dawn if its moves can't all be played. Nothing is to come
+// unless its plan fits them.
+pub fn Game.new(id: PuzzleId, saved: SavedGame) -> Game {
   claim result.id == id and result.puzzle.dawn == id.puzzle().dawn
-  claim result.day.moves == moves or result.day.turn() == 0
+  claim result.day.moves == saved.played or result.day.turn() == 0
 
   // A game that was really played in this nest is never dropped, and nor is its plan.
-  claim every played: Day {
-    if played.nests[0] == id.puzzle().dawn and played.moves == moves { result.day.moves == moves }
-  }
-
-  claim every left: Game {
-    if left.puzzle.dawn == id.puzzle().dawn
-        and left.day.moves == moves
-        and left.plan.moves == planned {
-      result.plan == left.plan
+  claim every day: Day {
+    if day.nests[0] == id.puzzle().dawn and day.moves == saved.played {
+      result.day.moves == saved.played
     }
   }
 
-  claim if planned.is_empty() { not result.plan.has_moves_after(result.day.turn()) }
+  claim every left: Game {
+    if left.puzzle.dawn == id.puzzle().dawn and left.saved() == saved { result.plan == left.plan }
+  }
+
+  claim if saved.plan.is_empty() { not result.plan.has_moves_after(result.day.turn()) }
 
   puzzle = id.puzzle()
-  (day, plan) = restore(puzzle.dawn, moves, planned)
+  (day, plan) = restore(puzzle.dawn, saved)
   Game { id, adviser: Adviser(puzzle), puzzle, day, plan }
 }
 
-fn restore(dawn: Nest, moves: [Move], planned: [Move]) -> (Day, Plan) {
+pub fn Game.saved(self) -> SavedGame {
+  claim result.played == @day.moves and result.plan == @plan.moves
+
+  SavedGame { played: @day.moves, plan: @plan.moves }
+}
+
+fn restore(dawn: Nest, saved: SavedGame) -> (Day, Plan) {
   claim every left: Game {
-    if left.puzzle.dawn == dawn and left.day.moves == moves and left.plan.moves == planned {
-      result.1 == left.plan
-    }
+    if left.puzzle.dawn == dawn and left.saved() == saved { result.1 == left.plan }
   }
 
-  day = Day(dawn).followed_by(moves) else Day(dawn)
+  day = Day(dawn).followed_by(saved.played) else Day(dawn)
   prove every turn in 0..day.turn() { dawn.knows(day.moves[turn]) }
-  saved = Plan(planned)
-  plan = if saved.fits(day) { saved } else { Plan(day.moves) }
+  saved_plan = Plan(saved.plan)
+  plan = if saved_plan.fits(day) { saved_plan } else { Plan(day.moves) }
   prove every left: Game {
-    if left.puzzle.dawn == dawn and left.day.moves == moves { left.day == day }
+    if left.puzzle.dawn == dawn and left.day.moves == saved.played { left.day == day }
   } by {
-    if left.puzzle.dawn == dawn and left.day.moves == moves { same_moves_same_day(left.day, day) }
+    if left.puzzle.dawn == dawn and left.day.moves == saved.played {
+      same_moves_same_day(left.day, day)
+    }
   }
 
   (day, plan)
 }
 
-// Whether the player would lose moves, if this game replaced the one that's saved as these.
-pub fn Game.would_cost(self, moves: [Move], planned: [Move]) -> Bool {
+// Whether the player would lose moves, if this game replaced the saved one.
+pub fn Game.would_cost(self, saved: SavedGame) -> Bool {
   claim every own: Game {
-    if own.puzzle.dawn == @puzzle.dawn and own.day.moves == moves and own.plan.moves == planned {
+    if own.puzzle.dawn == @puzzle.dawn and own.saved() == saved {
       result == (own.plan != @plan and (any move in own.plan.moves { move != :wait }))
     }
   }
 
-  (_, saved) = restore(@puzzle.dawn, moves, planned)
-  saved.has_moves_after(0) and saved != @plan
+  (_, own_plan) = restore(@puzzle.dawn, saved)
+  own_plan.has_moves_after(0) and own_plan != @plan
 }
 
 // This nest at dawn, with a link's plan to come, or none if any of that plan can't be used.

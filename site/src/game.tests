@@ -54,7 +54,7 @@ fn take_step(edit game: Game, edit model: Model, step: Step) {
       model.coming -= 1
       _ = model.moves.swap_remove(model.coming)
     }
-    :reopen => game = Game(game.id, game.day.moves, game.plan.moves)
+    :reopen => game = Game(game.id, game.saved())
   }
 }
 
@@ -63,7 +63,8 @@ test "any plan is forecast as the model plays it, and then runs that way" (
   steps: List<Step>,
 ) {
   set_time_limit(120s)
-  var game = Game(:level(nest % 10 + 1), [], []), model = Model { dawn: levels[nest % 10].dawn }
+  var game = Game(:level(nest % 10 + 1), SavedGame {})
+  var model = Model { dawn: levels[nest % 10].dawn }
   for step in steps {
     take_step(edit game, edit model, step)
     whole_day = model.whole_day()
@@ -96,7 +97,7 @@ test "a link with any moves in it is refused, or else played by the rules" (
     model.moves[index + 1] = if is_carry { :carry(one, other) } else { :shift(one, other) }
   }
 
-  opened = Game(:level(nest % 10 + 1), [], []).with_linked_plan(words.join("-") + "-end")
+  opened = Game(:level(nest % 10 + 1), SavedGame {}).with_linked_plan(words.join("-") + "-end")
   expect (opened is not none) == is_known
   var game = opened else return
   while game.play_turn() {}

@@ -16,18 +16,14 @@ pub fn catch_up() {
 
 pub fn last_played() -> PuzzleId? { @bookmark.value.last_played() }
 
-pub fn saved_game(id: PuzzleId) -> Game {
-  Game(id, @bookmark.value.moves_in(id), @bookmark.value.plan_in(id))
-}
+pub fn saved_game(id: PuzzleId) -> Game { Game(id, @bookmark.value.game_in(id)) }
 
 pub fn would_cost_moves(game: Game) -> Bool {
   catch_up()
-  game.would_cost(@bookmark.value.moves_in(game.id), @bookmark.value.plan_in(game.id))
+  game.would_cost(@bookmark.value.game_in(game.id))
 }
 
-pub fn keep_place(game: Game) {
-  @bookmark.change(it => it.keep(game.id, game.day.moves, game.plan.moves))
-}
+pub fn keep_place(game: Game) { @bookmark.change(it => it.keep(game.id, game.saved())) }
 
 pub fn best(id: PuzzleId) -> Size? { @records.value.best(id) }
 

@@ -7,12 +7,13 @@ import ./progress
 import ./puzzles/catalog { PuzzleId }
 import ./rules/nest { Refusal }
 import ./rules/plan { Edit }
+import ./saved_game { SavedGame }
 import ./scene/nurse
 import ./sound
 import ./spots { Spot }
 import ./words
 
-var game = Game(catalog.first, [], [])
+var game = Game(catalog.first, SavedGame {})
 
 // The address that this game belongs to.
 var address = ""
