@@ -2,6 +2,7 @@
 import browser
 import router
 import widgets/toasts
+import ./address
 import ./game { Game }
 import ./progress
 import ./puzzles/catalog { PuzzleId }
@@ -16,7 +17,7 @@ import ./words
 var game = Game(catalog.first, SavedGame {})
 
 // The address that this game belongs to.
-var address = ""
+var followed_url = ""
 
 // Whether the game is a link's, which hasn't yet been allowed to replace the player's own.
 var is_linked = false
@@ -57,7 +58,7 @@ tested claim if run_day.running { @held is none }
 task follow_address {
   restart on router.url
 
-  if router.url != @address { open_address() }
+  if router.url != @followed_url { open_address() }
 }
 
 // A browser may keep a page that has been left, and bring it back as it was for Back or Forward.
@@ -77,9 +78,9 @@ task defend_win {
 
 fn open_address() {
   progress.catch_up()
-  @address = router.url
-  code = router.query("plan")
-  if catalog.parse(router.query("nest") else "") is some(wanted) {
+  @followed_url = router.url
+  code = address.spelled_plan()
+  if address.nest() is some(wanted) {
     open(wanted)
     if code is some(linked) { take_up(linked) }
   } else {
@@ -151,7 +152,7 @@ pub fn replace_own_game() -> Change? {
   asked.change
 }
 
-pub fn keep_own_game() { router.push("?nest={@id.slug()}") }
+pub fn keep_own_game() { router.push(address.of_nest(@id)) }
 
 pub fn close_question() {
   @question = none
@@ -162,12 +163,12 @@ pub fn close_question() {
 fn keep_place() {
   if @is_linked { panic("a link's game was changed without asking first") }
   progress.keep_place(@game)
-  if router.query("plan") is not none { show_plain_address() }
+  if address.spelled_plan() is not none { show_plain_address() }
 }
 
 fn show_plain_address() {
-  router.replace("?nest={@id.slug()}")
-  @address = router.url
+  router.replace(address.of_nest(@id))
+  @followed_url = router.url
 }
 
 // The player has done something, so the day stops running and the last remark is out of date.

@@ -1,6 +1,7 @@
 // The heading of the nest that's being played, and the links to the others.
 import icons { Icon }
 import router
+import ../address
 import ../progress
 import ../puzzles/campaign { levels }
 import ../puzzles/catalog { PuzzleId }
@@ -21,14 +22,15 @@ pub view NestLinks() {
   <nav aria-label="Nests">
     for index, level in levels key index {
       number = index + 1
+      id = PuzzleId.level(number)
       <a
-        href="?nest={number}"
+        href={address.of_nest(id)}
         aria-label="Nest {number}"
-        aria-current={if session.id == :level(number) { "page" }}
+        aria-current={if session.id == id { "page" }}
         data-tip={level.title}
       >
         {number}
-        <Stars count={progress.best(:level(number)).map(moves => level.stars(moves)) else 0}/>
+        <Stars count={progress.best(id).map(moves => level.stars(moves)) else 0}/>
       </a>
     }
     <button
@@ -36,7 +38,7 @@ pub view NestLinks() {
       class.current={session.id is :wild(_)}
       aria-label="Dig a wild nest"
       data-tip="Dig a wild nest"
-      on.click={router.push("?nest={PuzzleId.wild(u32(1 + Random.below(99_999))).slug()}")}
+      on.click={router.push(address.of_nest(:wild(u32(1 + Random.below(99_999)))))}
     >
       <Icon name={icons.dices}/>
     </button>

@@ -1,10 +1,9 @@
 // The button that copies a link to the plan, and what's shown if the browser won't copy it.
 import browser
 import icons { Icon }
-import router
 import widgets/dialog
 import widgets/toasts
-import ../plan_code
+import ../address
 import ../session
 
 // This stands in front of the clipboard, so that a test can be a browser that refuses.
@@ -26,8 +25,7 @@ var refused_link: Text? = none
 action copy_link() {
   restart if running
 
-  page = window.origin + router.url.cut('?').0
-  link = "{page}?nest={session.id.slug()}&plan={plan_code.encode(session.plan)}"
+  link = address.link_to(session.id, session.plan)
   if await Copier.put(link) is :copied {
     toasts.show("Link copied.", kind: :success)
   } else {

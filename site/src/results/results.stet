@@ -1,6 +1,7 @@
 // What takes the forecast's place when the day is over.
 import icons { Icon }
 import widgets/tabs
+import ../address
 import ../brood
 import ../panel/forecast { Legend }
 import ../panel/nests { Stars }
@@ -69,7 +70,7 @@ view NextSteps(is_won: Bool) {
     </button>
     <CopyLink/>
     if is_won {
-      <a class="button primary" href="?nest={session.id.following().slug()}">
+      <a class="button primary" href={address.of_nest(session.id.following())}>
         "Next nest"<Icon name={icons.arrow_right}/>
       </a>
     }
