@@ -1,6 +1,6 @@
 import test_tabs { BrowserTab, css, open_tab, wait }
 import ./testing/games { queen_link }
-import ./testing/readings { turn }
+import ./testing/readings { turns_played }
 
 with test_tabs
 
@@ -28,9 +28,9 @@ test "the shortcuts work, apart from while the help is open" {
   tab.press("h")
   tab.press("escape")
   tab.press("n")
-  expect turn(tab) == 1 and tab.is_visible("Pip in the West porch")
+  expect turns_played(tab) == 1 and tab.is_visible("Pip in the West porch")
   for key in ["u", "u", "h", "n"] { tab.press(key) }
-  expect turn(tab) == 1 and tab.is_visible("Pip in the Attic")
+  expect turns_played(tab) == 1 and tab.is_visible("Pip in the Attic")
 
   tab.click("Help")
   expect tab.has_text(css("dialog"), "the top door on turns 4–9")
@@ -38,7 +38,7 @@ test "the shortcuts work, apart from while the help is open" {
   expect tab.has_text(css("dialog"), "Copy link copies")
   tab.press("n")
   tab.click("Back to the nest")
-  expect turn(tab) == 1
+  expect turns_played(tab) == 1
 
   // Keys that are pressed after the day has ended do nothing.
   for _ in 0..6 { tab.press("n") }

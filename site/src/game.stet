@@ -88,7 +88,7 @@ fn restore(dawn: Nest, saved: SavedGame) -> (Day, Plan) {
   }
 
   day = Day(dawn).followed_by(saved.played) else Day(dawn)
-  prove every turn in 0..day.turn() { dawn.knows(day.moves[turn]) }
+  prove every index in 0..day.turn() { dawn.knows(day.moves[index]) }
   saved_plan = Plan(saved.plan)
   plan = if saved_plan.fits(day) { saved_plan } else { Plan(day.moves) }
   prove every left: Game {
@@ -151,19 +151,19 @@ pub fn Game.is_on_hint(self) -> Bool { @hinted == @aimed_move() }
 
 // The plan that's forecast, which becomes the game's own if the coming turn is played.
 pub fn Game.prospect(self) -> Plan {
-  claim every turn, move in result.moves {
-    if turn == @day.turn() and (@aim is not none or @is_on_hint()) {
-      move == @aimed_move()
-    } else if turn > @day.turn() and @is_on_hint() {
-      move == :wait
+  claim every turn in 1..=12 {
+    if turn == @day.coming_turn() and (@aim is not none or @is_on_hint()) {
+      result.move_on(turn) == @aimed_move()
+    } else if turn > @day.coming_turn() and @is_on_hint() {
+      result.move_on(turn) == :wait
     } else {
-      move == @plan.moves[turn]
+      result.move_on(turn) == @plan.move_on(turn)
     }
   }
 
-  turn = @day.turn()
+  turn = @day.coming_turn()
   if @is_on_hint() {
-    return Plan(@plan.moves[..turn]).with_move(turn, @aimed_move())
+    return Plan(@plan.moves[..@day.turn()]).with_move(turn, @aimed_move())
   }
 
   if @aim is none { @plan } else { @plan.with_move(turn, @aimed_move()) }
@@ -174,11 +174,11 @@ pub fn Game.planned(self) -> Move {
   claim if @aim is some(to) {
     @held is some(from) and ends_of(@day.now(), result) == some((from, to))
   } else {
-    result == :wait or result == @plan.moves[@day.turn()]
+    result == :wait or result == @plan.move_on(@day.coming_turn())
   }
 
   if @day.now().is_over() { return :wait }
-  unless_blocked(@prospect().moves[@day.turn()], @day.now())
+  unless_blocked(@prospect().move_on(@day.coming_turn()), @day.now())
 }
 
 pub fn Game.forecast(self) -> Day {
@@ -198,12 +198,12 @@ pub fn Game.forecast(self) -> Day {
 // Why a move of the plan is blocked in the forecast. One that the forecast leaves out is judged by
 // the plan's own day.
 pub fn Game.blocked(self, turn: Size) -> Refusal? {
-  require turn < last_turn
-  claim if @prospect().moves[turn] == @plan.moves[turn] {
-    (result is none) == (@plan.moves[turn] == (@forecast().moves.get(turn) else :wait))
+  require 1 <= turn <= last_turn
+  claim if @prospect().move_on(turn) == @plan.move_on(turn) {
+    (result is none) == (@plan.move_on(turn) == (@forecast().moves.get(turn - 1) else :wait))
   }
 
-  plan = if @prospect().moves[turn] == @plan.moves[turn] { @prospect() } else { @plan }
+  plan = if @prospect().move_on(turn) == @plan.move_on(turn) { @prospect() } else { @plan }
   plan.blocked_in(plan.played(@puzzle.dawn), turn)
 }
 
@@ -310,7 +310,7 @@ pub fn Game.furthest_turn(self) -> Size {
 // Makes this the coming turn.
 pub fn Game.go_to(edit self, turn: Size) {
   require 1 <= turn <= @furthest_turn()
-  claim @day.turn() == turn - 1 and @held is none
+  claim @day.coming_turn() == turn and @held is none
   claim @plan == old @plan and @forecast() == (old @plan).played(@puzzle.dawn)
 
   // Nothing can be won this way.
@@ -324,13 +324,14 @@ pub fn Game.go_to(edit self, turn: Size) {
 pub fn Game.undo(edit self) {
   require @day.turn() > 0
   claim @day.moves == (old @day.moves)[..old @day.turn() - 1] and @held is none
-  claim every turn, move in @plan.moves {
-    move == (if turn == @day.turn() { :wait } else { (old @plan).moves[turn] })
+  claim every turn in 1..=12 {
+    @plan.move_on(turn)
+      == (if turn == @day.coming_turn() { :wait } else { (old @plan).move_on(turn) })
   }
 
   @put_down()
   @day.rewind(@day.turn() - 1)
-  @plan = @plan.with_move(@day.turn(), :wait)
+  @plan = @plan.with_move(@day.coming_turn(), :wait)
 }
 
 pub fn Game.restart(edit self) {
@@ -341,37 +342,36 @@ pub fn Game.restart(edit self) {
   @plan = Plan([])
 }
 
-// `turn` counts the turns before the move, as a Plan does.
-pub fn Game.can_edit(self, turn: Size, change: Edit) -> Bool {
-  claim result == match change {
-    :earlier => @day.turn() < turn < 12
-    :later => @day.turn() <= turn < 11
-    :remove => @day.turn() <= turn < 12
+pub fn Game.can_edit(self, turn: Size, kind: Edit) -> Bool {
+  claim result == match kind {
+    :earlier => @day.coming_turn() < turn <= 12
+    :later => @day.coming_turn() <= turn < 12
+    :remove => @day.coming_turn() <= turn <= 12
   }
 
-  other = change.destination(turn) else turn
-  @day.turn() <= min(turn, other) and max(turn, other) < last_turn
+  other = kind.destination(turn) else turn
+  @day.coming_turn() <= min(turn, other) and max(turn, other) <= last_turn
 }
 
-pub fn Game.edit_plan(edit self, turn: Size, change: Edit) {
-  require @can_edit(turn, change)
+pub fn Game.edit_plan(edit self, turn: Size, kind: Edit) {
+  require @can_edit(turn, kind)
   claim identical(@day, old @day) and @held is none
   claim @plan.moves[..@day.turn()] == (old @plan.moves)[..@day.turn()]
 
-  spec was = old @plan.moves
-  claim every at, move in @plan.moves {
-    move == match change {
-      :earlier if at == turn => was[turn - 1]
-      :earlier if at == turn - 1 => was[turn]
-      :later if at == turn => was[turn + 1]
-      :later if at == turn + 1 => was[turn]
+  spec was = old @plan
+  claim every at in 1..=12 {
+    @plan.move_on(at) == match kind {
+      :earlier if at == turn => was.move_on(turn - 1)
+      :earlier if at == turn - 1 => was.move_on(turn)
+      :later if at == turn => was.move_on(turn + 1)
+      :later if at == turn + 1 => was.move_on(turn)
       :remove if at == turn => :wait
-      else => was[at]
+      else => was.move_on(at)
     }
   }
 
   @put_down()
-  @plan = @plan.edited(turn, change)
+  @plan = @plan.edited(turn, kind)
 }
 
 // Sets up the next move toward a win, and leaves it for the player to make.

@@ -18,7 +18,7 @@ fn Model.whole_day(self) -> List<Move> {
   made
 }
 
-type Step = make(u8) | play | go(u8) | change(u8, Edit) | undo | reopen
+type Step = make(u8) | play | go(u8) | adjust(u8, Edit) | undo | reopen
 
 fn take_step(edit game: Game, edit model: Model, step: Step) {
   match step {
@@ -36,14 +36,14 @@ fn take_step(edit game: Game, edit model: Model, step: Step) {
       model.coming = 1 + Int(pick) % model.whole_day().size
       game.go_to(model.coming)
     }
-    :change(pick, kind) => {
+    :adjust(pick, kind) => {
       turns = model.moves.keys().filter(turn => turn >= model.coming)
       if turns.is_empty() { return }
       turn = turns[Int(pick) % turns.size]
       other = if kind == :earlier { turn - 1 } else { turn + 1 }
-      expect game.can_edit(turn - 1, kind) == (kind == :remove or model.coming <= other <= 12)
-      if not game.can_edit(turn - 1, kind) { return }
-      game.edit_plan(turn - 1, kind)
+      expect game.can_edit(turn, kind) == (kind == :remove or model.coming <= other <= 12)
+      if not game.can_edit(turn, kind) { return }
+      game.edit_plan(turn, kind)
       move = model.moves.swap_remove(turn) else panic("that turn has a move")
       if kind == :remove { return }
       if model.moves.swap_remove(other) is some(neighbor) { model.moves[turn] = neighbor }
@@ -71,7 +71,7 @@ test "any plan is forecast as the model plays it, and then runs that way" (
     expect game.day.moves == whole_day[..model.coming - 1] and game.forecast().moves == whole_day
     expect game.plan.moves == List.filled_by(12, index => model.moves.get(index + 1) else :wait)
     for turn, move in model.moves {
-      expect (game.blocked(turn - 1) is none) == (whole_day.get(turn - 1) == move)
+      expect (game.blocked(turn) is none) == (whole_day.get(turn - 1) == move)
     }
   }
 

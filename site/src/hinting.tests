@@ -3,7 +3,7 @@ import test_tabs { BrowserTab, css, open_tab }
 import ./testing/devices { open_touch_screen }
 import ./testing/games { plan_for_the_queen, plug_the_spring }
 import ./testing/readings {
-  in_hand, play_button, premise, prompt, score, stars_won, to_come, turn, verdict,
+  in_hand, play_button, premise, prompt, score, stars_won, to_come, turns_played, verdict,
 }
 import ./testing/steps { follow_hints, go_to, move, pass, play_a_hint, run_out_the_day }
 
@@ -15,7 +15,7 @@ test "a hint sets up its move and shows its forecast, without making it" {
   tab = open_tab("/?nest=5")
   tab.click("Hint")
   expect prompt(tab) == "Carry Moss to the East porch. You'll need 1 more move after that."
-  expect tab.is_visible("If you carry Moss to the East porch, then wait") and turn(tab) == 0
+  expect tab.is_visible("If you carry Moss to the East porch, then wait") and turns_played(tab) == 0
   tab.click("Carry Moss to the East porch")
   tab.click("Hint")
   expect prompt(tab) == "Wait a turn. You'll need 1 more move after that."
@@ -90,7 +90,7 @@ test "a hint doesn't say to undo when two moves would win" {
   expect prompt(tab) == "Plug the top door. You'll need 1 more move after that."
   expect in_hand(tab) == "Plug in the east door"
   for key in ["n", "h", "n", "h"] { tab.press(key) }
-  expect turn(tab) == 3 and prompt(tab) == "Plug the west door, and then let the day run."
+  expect turns_played(tab) == 3 and prompt(tab) == "Plug the west door, and then let the day run."
   follow_hints(tab)
   expect tab.has_text(css(".outcome"), "hatched together on turn 9!")
   expect stars_won(tab) == "2 of 3 stars" and score(tab) == "3 moves · par 2"
@@ -199,7 +199,7 @@ test "a hinted wait changes nothing until it's played, and then drops the plan" 
   expect tab.screen() == shown
 
   play_a_hint(tab)
-  expect turn(tab) == 1 and score(tab) == "0 moves · par 1" and to_come(tab).is_empty()
+  expect turns_played(tab) == 1 and score(tab) == "0 moves · par 1" and to_come(tab).is_empty()
   follow_hints(tab)
   expect stars_won(tab) == "3 of 3 stars"
 }

@@ -2,7 +2,7 @@
 import random
 import test_tabs { BrowserTab, css, open_tab, wait }
 import ./testing/games { queen_link }
-import ./testing/readings { coming_turn, prompt, residents, score, to_come, turn, verdict }
+import ./testing/readings { coming_turn, prompt, residents, score, to_come, turns_played, verdict }
 import ./testing/steps { follow_hints, move, pass, play_a_hint }
 
 with test_tabs
@@ -12,7 +12,7 @@ test "a nest's number opens it at dawn with an empty hand, and Back returns" {
   pass(tab, 1)
   tab.click("Pip in the West porch")
   tab.click("Nest 4")
-  expect tab.texts(css("h2")) == ["Cold Feet"] and turn(tab) == 0
+  expect tab.texts(css("h2")) == ["Cold Feet"] and turns_played(tab) == 0
   expect tab.count(css(".target.open")) == 0 and score(tab) == "0 moves · par 2"
   tab.back()
   expect tab.texts(css("h2")) == ["The Laggard"]
@@ -73,11 +73,11 @@ test "Back and Forward show the moves that were made since the page was left" {
   move(tab, "Bea in the Hall", "Attic")
   move(tab, "Moss in the East porch", "Hall")
   tab.back()
-  expect turn(tab) == 3 and score(tab) == "3 moves · par 4"
+  expect turns_played(tab) == 3 and score(tab) == "3 moves · par 4"
   expect verdict(tab) == "Hatching runs from turn 8 to turn 9."
   pass(tab, 1)
   tab.forward()
-  expect turn(tab) == 4 and score(tab) == "3 moves · par 4"
+  expect turns_played(tab) == 4 and score(tab) == "3 moves · par 4"
 }
 
 type Pastime = nothing | hold_a_larva | hint | run_the_day | make_a_move | win

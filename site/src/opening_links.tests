@@ -2,7 +2,7 @@
 import test_tabs { BrowserTab, css, open_blank_tab, open_tab, wait }
 import ./testing/devices { open_window }
 import ./testing/games { apology, queen_link, welcome }
-import ./testing/readings { blocked, prompt, score, stars_won, to_come, turn, verdict }
+import ./testing/readings { blocked, prompt, score, stars_won, to_come, turns_played, verdict }
 import ./testing/selectors { edit_button }
 import ./testing/steps { go_to, move, pass, run_out_the_day }
 
@@ -10,7 +10,7 @@ with test_tabs
 
 test "a link opens at dawn with its moves to come, and earns nothing until they're played" {
   tab = open_tab(queen_link)
-  expect prompt(tab) == welcome and turn(tab) == 0 and score(tab) == "0 moves · par 4"
+  expect prompt(tab) == welcome and turns_played(tab) == 0 and score(tab) == "0 moves · par 4"
   expect to_come(tab).size == 4 and verdict(tab) == "All hatch together on turn 8!"
   expect tab.stored(:local, "records") is none
   run_out_the_day(tab)
@@ -19,11 +19,11 @@ test "a link opens at dawn with its moves to come, and earns nothing until they'
 
 test "a link without its last character, or for a nest that lacks its tunnel, isn't used" {
   tab = open_tab(queen_link[..queen_link.size - 1])
-  expect prompt(tab) == apology and turn(tab) == 0 and to_come(tab).is_empty()
+  expect prompt(tab) == apology and turns_played(tab) == 0 and to_come(tab).is_empty()
   expect verdict(tab) == "Hatching runs from turn 5 to turn 11."
 
   other = open_tab(queen_link.replace("nest=10", "nest=1"), browser: "other")
-  expect prompt(other) == apology and turn(other) == 0 and to_come(other).is_empty()
+  expect prompt(other) == apology and turns_played(other) == 0 and to_come(other).is_empty()
   expect verdict(other) == "Hatching runs from turn 5 to turn 8."
 }
 
@@ -59,7 +59,7 @@ test "a link's moves that the rules forbid are blocked, and pass as waits" {
     "The day is over.",
   ]
   run_out_the_day(tab)
-  expect turn(tab) == 11 and score(tab) == "0 moves · par 4"
+  expect turns_played(tab) == 11 and score(tab) == "0 moves · par 4"
 }
 
 test "a bad link opens the saved game, even a finished one, and leaves it as it was" {
@@ -68,7 +68,9 @@ test "a bad link opens the saved game, even a finished one, and leaves it as it 
   pass(tab, turns)
   saved = tab.stored(:local, "bookmark")
   tab.visit(each("/?nest=10&plan=c0.2", queen_link.replace("nest=10", "nest=queen")))
-  expect tab.is_visible(apology) and turn(tab) == turns and tab.stored(:local, "bookmark") == saved
+  expect tab.is_visible(apology)
+    and turns_played(tab) == turns
+    and tab.stored(:local, "bookmark") == saved
   expect tab.texts(css("h2")) == ["The Queen's Brood"]
 }
 
@@ -80,7 +82,7 @@ test "looking at a link keeps the player's own game, whether it's played or only
   tab.visit(queen_link)
   tab.click("Hint")
   tab.reload()
-  expect prompt(tab) == welcome and turn(tab) == 0 and to_come(tab).size == 4
+  expect prompt(tab) == welcome and turns_played(tab) == 0 and to_come(tab).size == 4
   tab.click("Nest 10")
   expect tab.screen() == own
   tab.back()
@@ -115,16 +117,16 @@ test "leaving a link's address behind doesn't interrupt the game, even if it can
   tab.visit(queen_link)
   tab.click("Let the day run")
   wait(1s)
-  expect turn(tab) == 2 and tab.is_visible("Pause")
+  expect turns_played(tab) == 2 and tab.is_visible("Pause")
 }
 
 test "a link that's opened in a second tab leaves the first one's game alone" {
   (one, other) = (open_tab("/?nest=10"), open_tab(queen_link))
   pass(one, 2)
-  expect to_come(one).is_empty() and to_come(other).size == 4 and turn(other) == 0
+  expect to_come(one).is_empty() and to_come(other).size == 4 and turns_played(other) == 0
   other.reload()
   one.reload()
-  expect turn(one) == 2 and to_come(one).is_empty() and to_come(other).size == 4
+  expect turns_played(one) == 2 and to_come(one).is_empty() and to_come(other).size == 4
 }
 
 // Whether the message is wholly in a window of this size, in the prompt or in a toast.

@@ -2,7 +2,7 @@
 const sample = "c0.2-w-s11.14-w-w-w-w-w-w-w-w-c5.8-end"
 
 test "a plan is spelled with each move on its turn" {
-  plan = Plan([:carry(0, 2), :wait, :shift(11, 14)]).with_move(11, :carry(5, 8))
+  plan = Plan([:carry(0, 2), :wait, :shift(11, 14)]).with_move(12, :carry(5, 8))
   expect encode(plan) == sample and decode(sample) == plan
 }
 

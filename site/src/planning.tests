@@ -1,7 +1,8 @@
 import test_tabs { css, open_tab, wait }
 import ./testing/games { plan_for_the_queen, plug_the_spring }
 import ./testing/readings {
-  best_stars, blocked, play_button, premise, score, stars_won, to_come, turn, verdict,
+  best_stars, blocked, coming_turn, play_button, premise, score, stars_won, to_come, turns_played,
+  verdict,
 }
 import ./testing/steps { go_to, move, pass, run_out_the_day }
 
@@ -9,14 +10,16 @@ with test_tabs
 
 test "going back keeps every move, and only playing the last turn earns stars" {
   tab = plan_for_the_queen()
-  expect turn(tab) == 0 and score(tab) == "0 moves · par 4"
+  expect turns_played(tab) == 0 and score(tab) == "0 moves · par 4"
   expect premise(tab) == "If you follow the plan"
   expect verdict(tab) == "All hatch together on turn 8!" and tab.is_disabled("Go to turn 9")
   expect play_button(tab) == "Carry Pip to the West porch"
   expect tab.attribute(css(".preview"), "transform") == tab.attribute("West porch", "transform")
 
   go_to(tab, 8)
-  expect turn(tab) == 7 and score(tab) == "4 moves · par 4" and tab.count(css(".nurse")) == 0
+  expect turns_played(tab) == 7
+    and score(tab) == "4 moves · par 4"
+    and tab.count(css(".nurse")) == 0
   expect premise(tab) == "If you leave the nest alone" and tab.stored(:local, "records") is none
 
   go_to(tab, each(1, 8))
@@ -49,7 +52,9 @@ test "a blocked move that has been passed works again when its way is cleared" {
   move(tab, "Una in the Nursery", "Cellar")
   pass(tab, 1)
   tab.press("n")
-  expect turn(tab) == 3 and score(tab) == "1 move · par 4" and tab.is_visible("Bea in the Hall")
+  expect turns_played(tab) == 3
+    and score(tab) == "1 move · par 4"
+    and tab.is_visible("Bea in the Hall")
   go_to(tab, 1)
   move(tab, "Pip in the Attic", "West porch")
   expect verdict(tab) == "All hatch together on turn 8!"
@@ -73,7 +78,9 @@ test "a move that's planned for after the day's end isn't counted" {
   plug_the_spring(tab)
   expect blocked(tab) == ["Turn 9", "The day is over."]
   run_out_the_day(tab)
-  expect turn(tab) == 7 and score(tab) == "1 move · par 1" and stars_won(tab) == "3 of 3 stars"
+  expect turns_played(tab) == 7
+    and score(tab) == "1 move · par 1"
+    and stars_won(tab) == "3 of 3 stars"
   expect tab.stored(:local, "records") == `{"fewest_moves":{"wild-9":1}}`
 }
 
@@ -107,7 +114,7 @@ test "going to a turn empties the hand, and pauses a running day" {
   coming = each(1, 2, 6)
   go_to(tab, coming)
   wait(3s)
-  expect turn(tab) == coming - 1 and tab.count(css(".target.open")) == 0
+  expect coming_turn(tab) == coming and tab.count(css(".target.open")) == 0
 }
 
 test "a longer forecast that's only pointed at is no way to go past the plan's end" {

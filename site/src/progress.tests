@@ -3,7 +3,7 @@ import random
 import test_tabs { BrowserTab, open_tab }
 import ./testing/games { plan_for_the_queen }
 import ./testing/readings {
-  best_stars, play_button, premise, residents, score, stars_won, turn, verdict,
+  best_stars, play_button, premise, residents, score, stars_won, turns_played, verdict,
 }
 import ./testing/steps { go_to, move, pass }
 
@@ -15,7 +15,7 @@ test "a later visit picks up where the last left off" {
   pass(tab, 2)
   tab.click("Undo")
   later = open_tab("/")
-  expect residents(later) == residents(tab) and turn(later) == 2
+  expect residents(later) == residents(tab) and turns_played(later) == 2
   expect score(later) == "1 move · par 1"
 }
 
@@ -25,7 +25,7 @@ test "saved moves that can't be played are dropped" {
   saved = tab.stored(:local, "bookmark") else panic("nothing was saved")
   tab.store(:local, "bookmark", each(saved.replace("5", "55"), "nonsense"))
   tab.reload()
-  expect turn(tab) == 0 and tab.is_visible("Pip in the West porch")
+  expect turns_played(tab) == 0 and tab.is_visible("Pip in the West porch")
 }
 
 test "only a win earns stars, and a worse one takes none away" {
@@ -90,7 +90,7 @@ test "a game outlasts a reload, though another nest was played in another tab" {
   move(one, "Odo in the Cellar", "West porch")
   pass(other, 1)
   one.reload()
-  expect turn(one) == 1 and one.is_visible("Odo in the West porch")
+  expect turns_played(one) == 1 and one.is_visible("Odo in the West porch")
 }
 
 test "whatever two tabs do, each nest opens as it was last left" {
@@ -100,12 +100,12 @@ test "whatever two tabs do, each nest opens as it was last left" {
   for _ in 0..12 {
     (tab, nest) = (tabs[dice.below(2)], [1, 3, 10][dice.below(3)])
     tab.visit("/?nest={nest}")
-    expect turn(tab) == (turns.get(nest) else 0)
+    expect turns_played(tab) == (turns.get(nest) else 0)
     for _ in 0..dice.below(3) {
       tab.press(if dice.chance(0.7) { "n" } else { "u" })
     }
 
-    turns[nest] = turn(tab)
+    turns[nest] = turns_played(tab)
   }
 }
 
@@ -172,7 +172,7 @@ test "a game that was saved before there were plans opens with nothing to come" 
   )
   for (nest, first) in [(1, "Carry Pip to the Attic"), (2, "Carry Moss to the West porch")] {
     tab.visit("/?nest={nest}")
-    expect turn(tab) == 2 and premise(tab) == "If you leave the nest alone"
+    expect turns_played(tab) == 2 and premise(tab) == "If you leave the nest alone"
     go_to(tab, 1)
     expect play_button(tab) == first
   }
@@ -188,7 +188,7 @@ test "a saved plan that doesn't fit its nest or its game is dropped, and the gam
   )
   tab.store(:local, "bookmark", `{"nest":"1","moves":["wait"],"plans":{"1":` + plan + "}}")
   tab.reload()
-  expect turn(tab) == 1 and premise(tab) == "If you leave the nest alone"
+  expect turns_played(tab) == 1 and premise(tab) == "If you leave the nest alone"
   expect tab.is_visible("Pip in the West porch")
 }
 

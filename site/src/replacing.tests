@@ -2,7 +2,9 @@
 import test_tabs { BrowserTab, css, open_tab, wait }
 import ./commands
 import ./testing/games { queen_link, welcome }
-import ./testing/readings { coming_turn, premise, prompt, score, stars_won, to_come, turn, verdict }
+import ./testing/readings {
+  coming_turn, premise, prompt, score, stars_won, to_come, turns_played, verdict,
+}
 import ./testing/selectors { edit_button }
 import ./testing/steps { Way, confirm, go_to, move, pass, run_out_the_day, try_out }
 
@@ -25,12 +27,14 @@ test "Escape goes back to the link's plan, and Keep my game opens the player's o
   go_to(tab, 8)
   expect tab.is_visible(question) and tab.is_focused("Keep my game")
   tab.press("escape")
-  expect not tab.is_visible(question) and turn(tab) == 0 and to_come(tab).size == 4
+  expect not tab.is_visible(question) and turns_played(tab) == 0 and to_come(tab).size == 4
   expect tab.address() == queen_link and tab.stored(:local, "bookmark") == saved
 
   for button in ["Restart", "Keep my game"] { tab.click(button) }
   for _ in 0..2 {
-    expect tab.address() == "/?nest=10" and turn(tab) == 1 and score(tab) == "1 move · par 4"
+    expect tab.address() == "/?nest=10"
+      and turns_played(tab) == 1
+      and score(tab) == "1 move · par 4"
     expect verdict(tab) == "Hatching runs from turn 5 to past dusk."
     tab.reload()
   }
@@ -41,13 +45,13 @@ test "Replace it goes to the chosen turn, and the same plan isn't asked about ag
   go_to(tab, 8)
   tab.click("Replace it")
   for _ in 0..2 {
-    expect turn(tab) == 7 and score(tab) == "4 moves · par 4"
+    expect turns_played(tab) == 7 and score(tab) == "4 moves · par 4"
     expect verdict(tab) == "All hatch together on turn 8!"
     tab.reload()
   }
 
   go_to(tab, 3)
-  expect not tab.is_visible(question) and turn(tab) == 2
+  expect not tab.is_visible(question) and turns_played(tab) == 2
   tab.visit(queen_link)
   run_out_the_day(tab)
   expect stars_won(tab) == "3 of 3 stars"
@@ -180,7 +184,7 @@ test "the focus stays with an edited move, whatever the answer" {
   expect tab.is_focused(edit_button(2, "Earlier"))
   tab.press("enter")
   tab.press_in("Replace it", "enter")
-  expect tab.is_focused(css("#planned-0")) and to_come(tab)[0] == "Turn 1 Carry Bea to the Attic"
+  expect tab.is_focused(css("#row-1")) and to_come(tab)[0] == "Turn 1 Carry Bea to the Attic"
 }
 
 test "pressing Enter over and over on Restart keeps the player's game, and Back finds the link" {

@@ -146,7 +146,7 @@ pub fn replace_own_game() -> Change? {
     :run_day => run_day()
     :go_to(turn) => go_to(turn)
     :restart => restart()
-    :edit_plan(turn, change) => edit_plan(turn, change)
+    :edit_plan(turn, kind) => edit_plan(turn, kind)
   }
 
   asked.change
@@ -228,7 +228,7 @@ fn finish_turn() {
 }
 
 pub fn go_to(turn: Size) {
-  if @is_linked and turn == @day.turn() + 1 { return put_down() }
+  if @is_linked and turn == @day.coming_turn() { return put_down() }
   if asks_first(:go_to(turn)) { return }
   @game.go_to(turn)
   finish_jump()
@@ -254,12 +254,12 @@ fn finish_jump() {
 
 pub fn blocked(turn: Size) -> Refusal? { @game.blocked(turn) }
 
-pub fn can_edit(turn: Size, change: Edit) -> Bool { @game.can_edit(turn, change) }
+pub fn can_edit(turn: Size, kind: Edit) -> Bool { @game.can_edit(turn, kind) }
 
-pub fn edit_plan(turn: Size, change: Edit) {
-  if asks_first(:edit_plan(turn, change)) { return }
+pub fn edit_plan(turn: Size, kind: Edit) {
+  if asks_first(:edit_plan(turn, kind)) { return }
   step_in()
-  @game.edit_plan(turn, change)
+  @game.edit_plan(turn, kind)
   keep_place()
 }
 

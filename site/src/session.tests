@@ -2,7 +2,7 @@ import test_tabs { css, open_tab, wait }
 import ./testing/devices { open_touch_screen }
 import ./testing/games { queen_link }
 import ./testing/readings {
-  coming_turn, prompt, residents, score, thermometers, to_come, turn, verdict,
+  coming_turn, prompt, residents, score, thermometers, to_come, turns_played, verdict,
 }
 import ./testing/steps { move, pass }
 
@@ -15,9 +15,9 @@ test "pointing at a chamber forecasts the carry, and a click makes it" {
   tab.hover("Cellar")
   expect residents(tab)[0] == "Pip 13 +0"
   tab.hover("East porch")
-  expect residents(tab)[0] == "Pip 13 +3" and turn(tab) == 0
+  expect residents(tab)[0] == "Pip 13 +3" and turns_played(tab) == 0
   tab.click("East porch")
-  expect residents(tab) == ["Pip 16 +3", "Moss 19 +1", "Bea 20 +1"] and turn(tab) == 1
+  expect residents(tab) == ["Pip 16 +3", "Moss 19 +1", "Bea 20 +1"] and turns_played(tab) == 1
   expect tab.is_visible("Pip in the East porch") and tab.count(css(".target.open")) == 0
 }
 
@@ -36,9 +36,9 @@ test "a finger's first tap only shows the forecast" {
   tab.tap("Pip in the West porch")
   tab.tap("Cellar")
   tab.tap("Attic")
-  expect residents(tab)[0] == "Pip 13 +2" and turn(tab) == 0
+  expect residents(tab)[0] == "Pip 13 +2" and turns_played(tab) == 0
   tab.tap(each("Attic", "Carry Pip to the Attic"))
-  expect tab.is_visible("Pip in the Attic") and turn(tab) == 1
+  expect tab.is_visible("Pip in the Attic") and turns_played(tab) == 1
 }
 
 test "a carry can be made with the keyboard" {
@@ -56,7 +56,7 @@ test "a larva can be put back, or swapped for another, without a turn passing" {
   tab.click("Moss in the Hall")
   expect prompt(tab).starts_with("Where should Moss go?")
   tab.click("Moss in the Hall")
-  expect prompt(tab) == "Pick up a larva, or let a turn pass." and turn(tab) == 0
+  expect prompt(tab) == "Pick up a larva, or let a turn pass." and turns_played(tab) == 0
 }
 
 test "a click that does nothing says why" {
@@ -64,7 +64,7 @@ test "a click that does nothing says why" {
   tab.click("Attic")
   expect prompt(tab) == "That chamber is empty. Pick up a larva first."
   move(tab, "Pip in the West porch", "The top door")
-  expect prompt(tab) == "Larvae go in chambers, and plugs go in tunnels." and turn(tab) == 0
+  expect prompt(tab) == "Larvae go in chambers, and plugs go in tunnels." and turns_played(tab) == 0
   pass(tab, 5)
   tab.click("Moss in the Hall")
   expect prompt(tab) == "That one has hatched, and won't be carried."
@@ -90,7 +90,7 @@ test "Undo takes back a turn and empties the hand, and Restart goes back to dawn
   pass(tab, 2)
   tab.click("Moss in the Hall")
   tab.click("Undo")
-  expect turn(tab) == 2 and tab.count(css(".target.open")) == 0
+  expect turns_played(tab) == 2 and tab.count(css(".target.open")) == 0
   tab.click("Restart")
   expect (residents(tab), thermometers(tab)) == at_dawn and tab.is_disabled("Undo")
 }
@@ -110,7 +110,7 @@ test "shifting a plug changes the temperatures just as was forecast" {
 test "a larva can't be carried past a plug" {
   tab = open_tab("/?nest=8")
   move(tab, "Bea in the Pantry", "Attic")
-  expect prompt(tab) == "A plug blocks the way to that chamber." and turn(tab) == 0
+  expect prompt(tab) == "A plug blocks the way to that chamber." and turns_played(tab) == 0
 }
 
 test "a larva with nowhere to go says so" {

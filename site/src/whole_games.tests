@@ -8,14 +8,16 @@ import ./rules/day { Day }
 import ./rules/nest { Move, Nest }
 import ./spots { Spot, allowed_move }
 import ./testing/games { sample_nests }
-import ./testing/readings { forecast_heat, lanes, present_heat, prompt, stars_won, turn, verdict }
+import ./testing/readings {
+  forecast_heat, lanes, present_heat, prompt, stars_won, turns_played, verdict,
+}
 import ./testing/selectors { all_spots, target, targets }
 import ./testing/steps { Way, confirm, move, run_out_the_day, try_out }
 
 with test_tabs
 
 fn expect_to_show(tab: BrowserTab, nest: Nest) {
-  expect turn(tab) == nest.turn and present_heat(tab) == nest.heat.map(it => Int(it))
+  expect turns_played(tab) == nest.turn and present_heat(tab) == nest.heat.map(it => Int(it))
   expect tab.texts(css(".resident .size"))
     == nest.brood.filter(larva => larva.growth < 24).map(larva => "{larva.growth}")
   for index, larva in nest.brood {
@@ -36,7 +38,12 @@ fn verdict_in_hindsight(tab: BrowserTab) -> Text {
     ["Night", "fell", ..] => "Nobody hatches by dusk."
     ["All", _, "hatched", "together", "on", "turn", last] => "All hatch together on turn {last}"
     [_, "of", _, "hatched", "on", "turn", first, ..] => {
-      end = if tab.count(css(".resident .size")) > 0 { "past dusk" } else { "turn {turn(tab)}" }
+      end = if tab.count(css(".resident .size")) > 0 {
+        "past dusk"
+      } else {
+        "turn {turns_played(tab)}"
+      }
+
       "Hatching runs from turn {first} to {end}."
     }
     else => panic("there's no outcome")
@@ -45,7 +52,7 @@ fn verdict_in_hindsight(tab: BrowserTab) -> Text {
 
 // The forecast of `move` has to be showing, and `last_step` has to make it come true.
 fn play(tab: BrowserTab, edit day: Day, move: Move, last_step: fn()) {
-  expect turn(tab) == day.turn()
+  expect turns_played(tab) == day.turn()
   (heat, rows, foretold) = (forecast_heat(tab), lanes(tab), verdict(tab))
   last_step()
   expect day.play(move)

@@ -86,15 +86,16 @@ pub table explain(refusal: Refusal) -> Str {
   :plugged  => "That tunnel is plugged already."
 }
 
-// What a forecast of this plan takes for granted, after this many turns.
-pub fn premise(mound: Mound, plan: Plan, turn: Size, is_pointing: Bool) -> Text {
-  rest = if plan.has_moves_after(turn + 1) { "follow the plan" } else { "wait" }
-  match plan.moves[turn] {
+// What a forecast of this plan takes for granted, from the coming turn on.
+pub fn premise(mound: Mound, plan: Plan, coming_turn: Size, is_pointing: Bool) -> Text {
+  has_later_moves = plan.has_moves_after(coming_turn)
+  rest = if has_later_moves { "follow the plan" } else { "wait" }
+  match plan.move_on(coming_turn) {
     :carry(larva, to) if is_pointing =>
       "If you carry {brood.name(larva)} to the {mound.chambers[to].name}, then {rest}"
     :shift(_, to) if is_pointing => "If you plug the {tunnel_name(mound, to)}, then {rest}"
-    _ if plan.has_moves_after(turn) => "If you follow the plan"
-    else => "If you leave the nest alone"
+    :wait if not has_later_moves => "If you leave the nest alone"
+    else => "If you follow the plan"
   }
 }
 
@@ -106,7 +107,7 @@ pub fn verdict(day: Day) -> Text {
   "Hatching runs from turn {first} to turn {day.turn()}."
 }
 
-pub fn hint(mound: Mound, turn: Size, advice: Advice) -> Text {
+pub fn hint(mound: Mound, turns_played: Size, advice: Advice) -> Text {
   match advice {
     :play(:wait, 0) => "There's nothing left to do but let the day run."
     :play(move, 0) => "{move_name(mound, move)}, and then let the day run."
@@ -116,7 +117,7 @@ pub fn hint(mound: Mound, turn: Size, advice: Advice) -> Text {
       promise = if is_shortest { "You'll need" } else { "The nurses know a way with" }
       "{move_name(mound, move)}. {promise} {more.with_noun("more move", "more moves")} after that."
     }
-    :go_back(earlier) => "The nurses can't see a way from here. "
-      + "They know one if you undo {(turn - earlier).with_noun("turn", "turns")}."
+    :go_back(kept) => "The nurses can't see a way from here. "
+      + "They know one if you undo {(turns_played - kept).with_noun("turn", "turns")}."
   }
 }

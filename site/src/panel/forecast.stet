@@ -15,7 +15,7 @@ pub view Forecast() {
       {words.premise(
         session.puzzle.mound,
         session.prospect,
-        session.day.turn(),
+        session.day.coming_turn(),
         session.aim is not none,
       )}
     </h3>
@@ -51,7 +51,7 @@ view Sunshine() {
 }
 
 view TurnButton(turn: Size) {
-  is_coming = turn == session.day.turn() + 1
+  is_coming = turn == session.day.coming_turn()
 
   <button
     class="plain"

@@ -1,5 +1,5 @@
 import test_tabs { BrowserTab, css, open_tab, wait }
-import ../testing/readings { prompt, turn }
+import ../testing/readings { prompt, turns_played }
 import ../testing/steps { move, pass }
 
 with test_tabs
@@ -42,11 +42,11 @@ test "the day runs by itself until the player steps in" {
   tab = open_tab("/")
   tab.click("Let the day run")
   wait(600ms)
-  expect turn(tab) == 2
+  expect turns_played(tab) == 2
   (control, expected) = each(("Pause", 2), ("Moss in the Hall", 2), ("Undo", 1), ("Wait a turn", 3))
   tab.click(control)
   wait(5s)
-  expect turn(tab) == expected
+  expect turns_played(tab) == expected
 }
 
 test "an early hatching is pointed out" {

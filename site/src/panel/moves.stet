@@ -4,14 +4,14 @@ import ../session
 import ../words
 
 pub view MovesToCome() {
-  moves = session.plan.moves
+  to_come = session.plan.listed_after(session.day.turn())
 
   <section id="to-come" class="to-come" aria-label="Moves to come" tabindex="-1">
     if session.has_moves_to_come {
       <ol>
         // A move keeps its row when its turn changes, though the plan may have it twice.
-        for turn, move in moves key (move, moves[turn..].count(it => it == move)) {
-          if turn >= session.day.turn() and move != :wait { <Row turn={turn}/> }
+        for row, (turn, move) in to_come key (move, to_come[row..].count(it => it.1 == move)) {
+          <Row turn={turn}/>
         }
       </ol>
     } else {
@@ -21,34 +21,32 @@ pub view MovesToCome() {
 }
 
 // The focus stays with an edited move, on its row if the button can't be pressed again.
-pub fn follow_edit(turn: Size, change: Edit) {
-  to = change.destination(turn) else return Window.focus("to-come")
-  Window.focus(
-    if session.can_edit(to, change) { "edit-{change.name}-{to}" } else { "planned-{to}" }
-  )
+pub fn follow_edit(turn: Size, kind: Edit) {
+  to = kind.destination(turn) else return Window.focus("to-come")
+  Window.focus(if session.can_edit(to, kind) { "edit-{kind.name}-{to}" } else { "row-{to}" })
 }
 
 view Row(turn: Size) {
-  fn press(change: Edit) {
-    session.edit_plan(turn, change)
-    if not session.is_asking { follow_edit(turn, change) }
+  fn press(kind: Edit) {
+    session.edit_plan(turn, kind)
+    if not session.is_asking { follow_edit(turn, kind) }
   }
 
-  move = session.plan.moves[turn]
+  move = session.plan.move_on(turn)
 
-  <li id="planned-{turn}" class.replaced={session.prospect.moves[turn] != move} tabindex="-1">
+  <li id="row-{turn}" class.replaced={session.prospect.move_on(turn) != move} tabindex="-1">
     <span id="wording-{turn}" class="wording">
-      <b>"Turn {turn + 1} "</b>
+      <b>"Turn {turn} "</b>
       <span>{words.full_move_name(session.puzzle.mound, move)}</span>
     </span>
-    for change in Edit.all {
+    for kind in Edit.all {
       <button
-        id="edit-{change.name}-{turn}"
+        id="edit-{kind.name}-{turn}"
         aria-describedby="wording-{turn}"
-        disabled={not session.can_edit(turn, change)}
-        on.click={press(change)}
+        disabled={not session.can_edit(turn, kind)}
+        on.click={press(kind)}
       >
-        {change.label}
+        {kind.label}
       </button>
     }
     if session.blocked(turn) is some(refusal) {

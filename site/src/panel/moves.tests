@@ -1,7 +1,7 @@
 import test_tabs { css, open_tab, wait }
 import ../testing/devices { open_touch_screen }
 import ../testing/games { plan_for_the_queen, plug_the_spring }
-import ../testing/readings { blocked, premise, score, stars_won, to_come, turn, verdict }
+import ../testing/readings { blocked, premise, score, stars_won, to_come, turns_played, verdict }
 import ../testing/selectors { edit_button }
 import ../testing/steps { go_to, move, run_out_the_day }
 
@@ -67,7 +67,7 @@ test "the focus stays with a move, all the way to turn 12" {
     "Hatching runs from turn 7 to turn 8.",
   ] {
     tab.press("enter")
-    expect verdict(tab) == foretold and turn(tab) == 0
+    expect verdict(tab) == foretold and turns_played(tab) == 0
   }
 
   for _ in 0..9 { tab.press("enter") }
@@ -105,10 +105,10 @@ test "a move that's planned twice has two rows, each with its own buttons" {
 test "editing empties the hand, and pauses a running day" {
   tab = plan_for_the_queen()
   tab.click(each("Pip in the Attic", "Let the day run"))
-  before = turn(tab)
+  before = turns_played(tab)
   tab.click(edit_button(4, each("Earlier", "Later", "Remove")))
   wait(3s)
-  expect turn(tab) == before and tab.count(css(".target.open")) == 0
+  expect turns_played(tab) == before and tab.count(css(".target.open")) == 0
 }
 
 test "in a full plan, a move stays in sight as the keys take it from end to end" {

@@ -12,7 +12,7 @@ pub view Question() {
   }
 
   fn agree() {
-    if session.replace_own_game() is some(:edit_plan(turn, change)) { follow_edit(turn, change) }
+    if session.replace_own_game() is some(:edit_plan(turn, kind)) { follow_edit(turn, kind) }
   }
 
   if not session.is_asking { return }

@@ -3,7 +3,7 @@ import test_tabs { BrowserTab, css, open_tab, wait }
 import ../testing/devices { open_touch_screen }
 import ../testing/games { plan_for_the_queen, plug_the_spring, queen_link, welcome }
 import ../testing/readings {
-  blocked, play_button, prompt, score, stars_won, to_come, turn, verdict,
+  blocked, play_button, prompt, score, stars_won, to_come, turns_played, verdict,
 }
 import ../testing/selectors { edit_button }
 import ../testing/steps { go_to, move, pass, run_out_the_day }
@@ -27,7 +27,7 @@ fn copied_link(tab: BrowserTab) -> Text {
 
 fn send(tab: BrowserTab) -> BrowserTab {
   friend = open_tab(copied_link(tab), browser: "friend")
-  expect prompt(friend) == welcome and turn(friend) == 0
+  expect prompt(friend) == welcome and turns_played(friend) == 0
   friend
 }
 
@@ -37,7 +37,9 @@ test "a friend gets the moves that were played, and wins by them" {
   go_to(tab, 5)
   saved = tab.stored(:local, "bookmark")
   friend = send(tab)
-  expect turn(tab) == 4 and tab.stored(:local, "bookmark") == saved and tab.address() == "/?nest=10"
+  expect turns_played(tab) == 4
+    and tab.stored(:local, "bookmark") == saved
+    and tab.address() == "/?nest=10"
   expect friend.address() == queen_link and score(friend) == "0 moves · par 4"
   expect to_come(friend) == planned and verdict(friend) == "All hatch together on turn 8!"
   run_out_the_day(friend)
@@ -114,7 +116,7 @@ test "a finger or the keys can copy, and a move that's pointed at stays out of t
   }
 
   expect tab.is_visible("Link copied.") and path_of(tab.copied() else "") == queen_link
-  expect play_button(tab) == "Carry Una to the Cellar" and turn(tab) == 0
+  expect play_button(tab) == "Carry Una to the Cellar" and turns_played(tab) == 0
 }
 
 test "nothing else that was in a link's address is copied, or outlasts the first move" {

@@ -4,7 +4,7 @@ import ../rules/nest { Move, Nest }
 import ./puzzle { Puzzle }
 import ./solver { short_win, solve }
 
-pub type Advice = play(move: Move, moves_after: Size) | go_back(turn: Size)
+pub type Advice = play(move: Move, moves_after: Size) | go_back(turns_kept: Size)
 
 // An adviser remembers the wins that it has found, so that one hint follows from another. The
 // puzzle's own solution comes first, so that hints taken from dawn make par.
@@ -30,7 +30,7 @@ spec fn Advice.leads_to(self, day: Day, win: Day) -> Bool {
       and win.turn() > day.turn()
       and move == win.moves[day.turn()]
       and more == count_moves(win.moves[day.turn() + 1..])
-    :go_back(turn) => turn < day.turn() and win.begins_like(day, turn)
+    :go_back(kept) => kept < day.turn() and win.begins_like(day, kept)
   }
 }
 
@@ -48,8 +48,8 @@ spec fn can_win_in_two(day: Day, kept: Size) -> Bool {
 
 // Whether the advice keeps every turn of `day` that a win within two more moves would.
 pub spec fn Advice.spares_short_wins(self, day: Day) -> Bool {
-  if self is :go_back(turn) {
-    every kept in turn + 1..=day.turn() { not can_win_in_two(day, kept) }
+  if self is :go_back(kept) {
+    every later in kept + 1..=day.turn() { not can_win_in_two(day, later) }
   } else {
     true
   }
@@ -91,8 +91,8 @@ pub fn Adviser.advise(edit self, day: Day) -> Advice {
   claim (old self).has_no_shorter_way(result, day)
 
   // Nobody is sent further back than the last turn that they shared with a known win.
-  claim if result is :go_back(turn) {
-    every win in @wins { not win.begins_like(day, turn + 1) }
+  claim if result is :go_back(kept) {
+    every win in @wins { not win.begins_like(day, kept + 1) }
   }
 
   // Nor past any turn from which two more moves would win, whether that win was known or not.
@@ -104,7 +104,7 @@ pub fn Adviser.advise(edit self, day: Day) -> Advice {
   :go_back(@find_way_back(day))
 }
 
-// The latest earlier turn that's on a known win, or from which two more moves would win.
+// The most turns that can be kept, to be on a known win or to win with two more moves.
 fn Adviser.find_way_back(edit self, day: Day) -> Size {
   proved require day.nests[0] == @dawn and not can_win_in_two(day, day.turn())
   proved require every win in @wins { not win.begins_like(day, day.turn()) }
@@ -150,8 +150,8 @@ pub fn undoing_as_told_is_enough(take adviser: Adviser, take day: Day) -> ProofO
   require not day.now().is_over() and day.nests[0] == adviser.dawn
   claim result
 
-  :go_back(turn) = adviser.advise(day) else return proof_only(true)
-  day.rewind(turn)
+  :go_back(kept) = adviser.advise(day) else return proof_only(true)
+  day.rewind(kept)
   next = adviser.advise(day)
   proof_only(next is :play(_, _))
 }
@@ -185,9 +185,9 @@ fn next_step(win: Day, day: Day) -> Advice {
   claim result.leads_to(day, win) and result.counts_at_most(win.moves_after(day.turn()))
   claim result is :play(move, _) and day.now().refusal(move) is none
 
-  turn = day.turn()
-  proof same_moves_same_nest(win, day, turn)
-  :play(win.moves[turn], count_moves(win.moves[turn + 1..]))
+  played = day.turn()
+  proof same_moves_same_nest(win, day, played)
+  :play(win.moves[played], count_moves(win.moves[played + 1..]))
 }
 
 fn turns_in_common(win: Day, day: Day) -> Size {
@@ -196,8 +196,8 @@ fn turns_in_common(win: Day, day: Day) -> Size {
   claim if win.nests[0] == day.nests[0] { win.begins_like(day, result) }
   claim not win.begins_like(day, result + 1)
 
-  for turn, move in day.moves {
-    if win.moves.get(turn) != move { return turn }
+  for index, move in day.moves {
+    if win.moves.get(index) != move { return index }
   }
 
   day.turn()

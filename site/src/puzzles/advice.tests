@@ -11,7 +11,7 @@ test "after a stray first move, following the hints still wins" {
     if day.now().is_over() { break }
     match adviser.advise(day) {
       :play(step, _) => expect day.play(step)
-      :go_back(earlier) => day.rewind(earlier)
+      :go_back(kept) => day.rewind(kept)
     }
   }
 

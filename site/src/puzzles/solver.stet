@@ -62,19 +62,19 @@ fn win_within(edit day: Day, moves: Size) -> Day? {
     return none
   }
 
-  turn = day.turn()
+  played = day.turn()
   choices: List<Move> = if moves == 0 { [:wait] } else { day.now().allowed_moves() }
   for tried, move in choices {
     invariant day == old day
     invariant every win: Day {
-      if day.can_end_in(win) and win.moves_after(turn) <= moves {
-        choices[tried..].has(win.moves[turn])
+      if day.can_end_in(win) and win.moves_after(played) <= moves {
+        choices[tried..].has(win.moves[played])
       }
     }
 
     _ = day.play(move)
     found = win_within(edit day, if move == :wait { moves } else { moves - 1 })
-    day.rewind(turn)
+    day.rewind(played)
     if found is not none { return found }
   }
 

@@ -87,12 +87,12 @@ fn draft(edit dice: Rng, title: Str) -> Puzzle {
 
 fn play_at_random(edit dice: Rng, dawn: Nest) -> Day {
   var day = Day(dawn)
-  busy_turns = pick(edit dice, dug_moves, 5)
-  for turn in 0..7 + dice.below(5) {
+  busy = pick(edit dice, dug_moves, 5)
+  for index in 0..7 + dice.below(5) {
     // The first of the allowed moves is to wait.
     moves = day.now().allowed_moves()
     if moves.is_empty() { break }
-    _ = day.play(if busy_turns.has(turn) { dice.choice(moves[1..]) else :wait } else { :wait })
+    _ = day.play(if busy.has(index) { dice.choice(moves[1..]) else :wait } else { :wait })
   }
 
   day

@@ -1,6 +1,6 @@
 import test_tabs { BrowserTab, css, open_tab }
 import ../testing/games { plan_for_the_queen }
-import ../testing/readings { stars_won, turn }
+import ../testing/readings { stars_won, turns_played }
 import ../testing/steps { move, pass, run_out_the_day }
 
 with test_tabs
@@ -28,7 +28,7 @@ test "a win is charted, with every line ending at maturity" {
   expect tab.attribute(css(".move"), "transform") == "translate(34 0)"
 
   tab.click("Next nest")
-  expect tab.texts(css("h2")) == ["The Early Bird"] and turn(tab) == 0
+  expect tab.texts(css("h2")) == ["The Early Bird"] and turns_played(tab) == 0
 }
 
 test "a loss shows where each larva gained and lost ground" {
@@ -54,7 +54,7 @@ test "a loss shows where each larva gained and lost ground" {
   expect line(tab, "Pip") == "34,171 108,151 182,161 256,171 330,181 404,196"
 
   tab.click("Undo")
-  expect turn(tab) == 11 and tab.is_visible("Wait a turn")
+  expect turns_played(tab) == 11 and tab.is_visible("Wait a turn")
 }
 
 test "the diary lists each turn, and goes back to any of them" {
@@ -68,7 +68,7 @@ test "the diary lists each turn, and goes back to any of them" {
   expect tab.texts(css("td:nth-child(3)")) == ["+3", "+2", "+2", "+3", "+3"]
   expect tab.texts(css(".hatching")) == ["+3", "+2", "+1"]
   tab.click("Play turn 2 again")
-  expect turn(tab) == 1 and tab.is_visible("Pip in the East porch")
+  expect turns_played(tab) == 1 and tab.is_visible("Pip in the East porch")
 }
 
 test "the name beside the last line to finish is that of the last larva to hatch" {

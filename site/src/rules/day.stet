@@ -2,7 +2,9 @@
 import ./nest { Move, Nest }
 import ./sun { last_turn }
 
-// `nests[n]` is the nest after n turns, and `moves[n]` leads from it to the next.
+// Turns are numbered from 1, as on the page, and dawn counts as turn 0. `nests[n]` is the nest
+// after turn n, and `moves[n]` leads from it to the next, so a move's `index` is one less than its
+// turn.
 pub type Day { pub readonly nests: List<Nest>, pub readonly moves: List<Move> }
   claim @nests.size == @moves.size + 1
   claim every turn in 0..@moves.size {
@@ -30,7 +32,10 @@ pub type Day { pub readonly nests: List<Nest>, pub readonly moves: List<Move> }
 
 pub fn Day.new(take dawn: Nest) -> Day { Day { nests: [dawn], moves: [] } }
 
+// The last turn that was played, which is also how many have been.
 pub fn Day.turn(self) -> Size { @moves.size }
+
+pub fn Day.coming_turn(self) -> Size { @turn() + 1 }
 
 pub fn Day.now(self) -> read Nest { @nests[@moves.size] }
 
@@ -54,7 +59,7 @@ pub fn Day.play(edit self, move: Move) -> Bool {
 pub spec fn Day.begins_like(self, other: Day, turns: Int) -> Bool {
   @nests[0] == other.nests[0]
     and turns <= min(@turn(), other.turn())
-    and (every turn in 0..turns { @moves[turn] == other.moves[turn] })
+    and (every index in 0..turns { @moves[index] == other.moves[index] })
 }
 
 // Whether `win` is a won day that goes on from this one.
@@ -86,12 +91,13 @@ pub fn Day.followed_by(take self, moves: [Move]) -> Day? {
   self
 }
 
-pub fn Day.rewind(edit self, turn: Size) {
-  require turn <= @turn()
-  claim @nests == (old @nests)[..turn + 1] and @moves == (old @moves)[..turn]
+// Takes back all but the first `kept` turns.
+pub fn Day.rewind(edit self, kept: Size) {
+  require kept <= @turn()
+  claim @nests == (old @nests)[..kept + 1] and @moves == (old @moves)[..kept]
 
-  @nests.truncate(turn + 1)
-  @moves.truncate(turn)
+  @nests.truncate(kept + 1)
+  @moves.truncate(kept)
 }
 
 // The whole day, if every turn that's left is spent waiting.
@@ -135,11 +141,11 @@ pub fn Day.won_by(self, moves: [Move]) -> Day? {
 pub spec fn goes_on_with(day: Day, move: Move, later: Day) -> Bool {
   later.nests[0] == day.nests[0]
     and later.turn() > day.turn()
-    and (every turn in 0..later.turn() {
-      later.moves[turn]
-        == (if turn < day.turn() {
-          day.moves[turn]
-        } else if turn == day.turn() {
+    and (every index in 0..later.turn() {
+      later.moves[index]
+        == (if index < day.turn() {
+          day.moves[index]
+        } else if index == day.turn() {
           move
         } else {
           :wait

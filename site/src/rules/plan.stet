@@ -3,26 +3,38 @@ import ./day { Day }
 import ./nest { Move, Nest, Refusal }
 import ./sun { last_turn }
 
-// As in a Day, `moves[n]` comes after n turns. A turn that has no move has `:wait`.
+// `moves` begins with turn 1's, as in a Day. A turn that has no move has `:wait`.
 pub type Plan { pub readonly moves: List<Move> }
   claim @moves.size == last_turn
 
 // The plan that begins with these moves, and has none after them.
 pub fn Plan.new(first: [Move]) -> Plan {
-  claim every turn, move in result.moves { move == (first.get(turn) else :wait) }
+  claim every index, move in result.moves { move == (first.get(index) else :wait) }
 
-  Plan { moves: List.filled_by(last_turn, turn => first.get(turn) else :wait) }
+  Plan { moves: List.filled_by(last_turn, index => first.get(index) else :wait) }
 }
 
+pub fn Plan.move_on(self, turn: Size) -> Move { @moves[turn - 1] }
+
 pub fn Plan.with_move(take self, turn: Size, move: Move) -> Plan {
-  @moves[turn] = move
+  @moves[turn - 1] = move
   self
 }
 
-pub fn Plan.has_moves_after(self, turns: Size) -> Bool {
-  claim result == (any turn in turns..12 { @moves[turn] != :wait })
+pub fn Plan.has_moves_after(self, turn: Size) -> Bool {
+  claim result == (any index in turn..12 { @moves[index] != :wait })
 
-  @moves.find_last_where(move => move != :wait) is some(last) and last >= turns
+  @moves.find_last_where(move => move != :wait) is some(last) and last >= turn
+}
+
+// The moves that come after this turn, each with its own turn. Waits are left out.
+pub fn Plan.listed_after(self, turn: Size) -> List<(Size, Move)> {
+  var found = List<(Size, Move)>()
+  for later in turn + 1..=last_turn {
+    if @move_on(later) != :wait { found.push((later, @move_on(later))) }
+  }
+
+  found
 }
 
 pub table Edit | label: Str {
@@ -31,7 +43,7 @@ pub table Edit | label: Str {
   remove       | "Remove"
 }
 
-// Where this edit puts the move that's at `turn`, unless it removes it.
+// The turn that this edit gives the move of `turn`, unless it removes it.
 pub fn Edit.destination(self, turn: Size) -> Int? {
   match self {
     :earlier => turn - 1
@@ -40,13 +52,9 @@ pub fn Edit.destination(self, turn: Size) -> Int? {
   }
 }
 
-pub fn Plan.edited(take self, turn: Size, change: Edit) -> Plan {
-  if change.destination(turn) is some(other) {
-    @moves.swap(turn, other)
-  } else {
-    @moves[turn] = :wait
-  }
-
+pub fn Plan.edited(take self, turn: Size, kind: Edit) -> Plan {
+  other = kind.destination(turn) else return @with_move(turn, :wait)
+  @moves.swap(turn - 1, other - 1)
   self
 }
 
@@ -57,9 +65,9 @@ pub fn unless_blocked(move: Move, nest: Nest) -> Move {
 
 // Whether each of the day's turns made the planned move if the rules allowed it, and else waited.
 pub spec fn Plan.leads_to(self, day: Day) -> Bool {
-  every turn in 0..day.turn() {
-    day.moves[turn]
-      == (if day.nests[turn].refusal(@moves[turn]) is none { @moves[turn] } else { :wait })
+  every index in 0..day.turn() {
+    day.moves[index]
+      == (if day.nests[index].refusal(@moves[index]) is none { @moves[index] } else { :wait })
   }
 }
 
@@ -67,8 +75,8 @@ pub spec fn Plan.leads_to(self, day: Day) -> Bool {
 pub fn Plan.fits(self, day: Day) -> Bool {
   claim result == (@leads_to(day) and @moves.all(move => day.nests[0].knows(move)))
 
-  for turn, made in day.moves {
-    if made != unless_blocked(@moves[turn], day.nests[turn]) { return false }
+  for index, made in day.moves {
+    if made != unless_blocked(@moves[index], day.nests[index]) { return false }
   }
 
   @moves.all(move => day.nests[0].knows(move))
@@ -85,23 +93,23 @@ pub fn Plan.played(self, dawn: Nest, turns: Size = last_turn) -> Day {
   while day.turn() < turns and not day.now().is_over() {
     decreases turns - day.turn()
 
-    _ = day.play(unless_blocked(@moves[day.turn()], day.now()))
+    _ = day.play(unless_blocked(@move_on(day.coming_turn()), day.now()))
   }
 
   day
 }
 
-// Why the move that's planned for after this many turns is blocked in a finished day, if it is.
+// Why this turn's move is blocked in a finished day, if it is.
 pub fn Plan.blocked_in(self, day: Day, turn: Size) -> Refusal? {
-  require day.now().is_over() and turn < last_turn
+  require day.now().is_over() and 1 <= turn <= last_turn
 
   // A move is called blocked just if it isn't made.
   claim if @leads_to(day) {
-    (result is none) == (@moves[turn] == (day.moves.get(turn) else :wait))
+    (result is none) == (@move_on(turn) == (day.moves.get(turn - 1) else :wait))
   }
 
-  if @moves[turn] == :wait { return none }
-  if turn < day.turn() { day.nests[turn].refusal(@moves[turn]) } else { :day_over }
+  if @move_on(turn) == :wait { return none }
+  if turn <= day.turn() { day.nests[turn - 1].refusal(@move_on(turn)) } else { :day_over }
 }
 
 // A plan has only one day, however much of it has been played, and in whatever steps.

@@ -1,5 +1,5 @@
 import test_tabs { css, open_tab }
-import ../testing/readings { turn }
+import ../testing/readings { turns_played }
 
 with test_tabs
 
@@ -8,11 +8,11 @@ test "a larva or a plug can be dragged" {
   tab.drag("Pip in the Attic", "Cellar")
   tab.drag("Plug in the west door", "The top door")
   expect tab.is_visible("Pip in the Cellar") and tab.is_visible("Plug in the top door")
-  expect turn(tab) == 2 and tab.count(css(".target.open")) == 0
+  expect turns_played(tab) == 2 and tab.count(css(".target.open")) == 0
 }
 
 test "a drag that ends in the wrong place costs no turn" {
   tab = open_tab("/")
   tab.drag("Pip in the West porch", each(css(".spring"), css("h1"), "Moss in the Hall"))
-  expect turn(tab) == 0 and tab.count(css(".target.open")) == 0
+  expect turns_played(tab) == 0 and tab.count(css(".target.open")) == 0
 }

@@ -3,7 +3,7 @@ import test_tabs { BrowserTab, css }
 
 // The picture
 
-pub fn turn(tab: BrowserTab) -> Int { tab.count(css(".hour.past")) }
+pub fn turns_played(tab: BrowserTab) -> Int { tab.count(css(".hour.past")) }
 
 pub fn residents(tab: BrowserTab) -> List<Text> { tab.texts(css(".resident")) }
 

@@ -19,6 +19,4 @@ pub fn targets(nest: Nest, wanted: Move) -> (Text, Text) {
   (target(nest, from), target(nest, to))
 }
 
-pub fn edit_button(planned_turn: Int, label: Str) -> Text {
-  css("#planned-{planned_turn - 1} button", text: label)
-}
+pub fn edit_button(turn: Int, label: Str) -> Text { css("#row-{turn} button", text: label) }
