@@ -42,13 +42,13 @@ pub type Game {
     (identical(@day, old @day) and @plan == old @plan) or went_as_forecast(old self, self)
   }
 
-// Whether `after` is one turn on, by the planned move, with the nest just as the forecast had it,
+// Whether `after` is one turn on, by the coming move, with the nest just as the forecast had it,
 // and the rest of that forecast still to come.
 spec fn went_as_forecast(before: Game, after: Game) -> Bool {
-  after.day.moves == before.day.moves + [before.planned()]
+  after.day.moves == before.day.moves + [before.coming_move()]
     and before.forecast().nests.get(after.day.turn()) == after.day.now()
-    and after.plan == before.prospect()
-    and after.prospect() == after.plan
+    and after.plan == before.forecast_plan()
+    and after.forecast_plan() == after.plan
     and after.forecast() == before.forecast()
 }
 
@@ -124,7 +124,7 @@ pub fn Game.with_linked_plan(self, code: Str) -> Game? {
       and game.puzzle.dawn == @puzzle.dawn
       and game.day.turn() == 0
       and plan_code.encode(game.plan) == code
-      and game.prospect() == game.plan
+      and game.forecast_plan() == game.plan
   }
 
   (plan, day) = (try plan_code.decode(code), Day(@puzzle.dawn))
@@ -137,7 +137,7 @@ pub proof fn link_brings_the_same_day(sender: Game, friend: Game) {
   require friend.puzzle.dawn == sender.puzzle.dawn
   claim friend.with_linked_plan(plan_code.encode(sender.plan)) is some(opened)
     and opened.plan == sender.plan
-    and (if sender.prospect() == sender.plan { opened.forecast() == sender.forecast() })
+    and (if sender.forecast_plan() == sender.plan { opened.forecast() == sender.forecast() })
     and (if sender.day.now().is_over() { opened.forecast() == sender.day })
 
   plan_code.every_plan_reads_back(sender.plan)
@@ -149,8 +149,9 @@ fn Game.aimed_move(self) -> Move { allowed_move(@day.now(), @held, @aim) else :w
 // Whether the forecast is a hint's, as it is unless the player points somewhere else.
 pub fn Game.is_on_hint(self) -> Bool { @hinted == @aimed_move() }
 
-// The plan that's forecast, which becomes the game's own if the coming turn is played.
-pub fn Game.prospect(self) -> Plan {
+// The plan that's forecast, which is the game's own with any move that's being tried. It becomes
+// the game's own if the coming turn is played.
+pub fn Game.forecast_plan(self) -> Plan {
   claim every turn in 1..=12 {
     if turn == @day.coming_turn() and (@aim is not none or @is_on_hint()) {
       result.move_on(turn) == @aimed_move()
@@ -170,7 +171,7 @@ pub fn Game.prospect(self) -> Plan {
 }
 
 // The move that the coming turn would really make.
-pub fn Game.planned(self) -> Move {
+pub fn Game.coming_move(self) -> Move {
   claim if @aim is some(to) {
     @held is some(from) and ends_of(@day.now(), result) == some((from, to))
   } else {
@@ -178,18 +179,18 @@ pub fn Game.planned(self) -> Move {
   }
 
   if @day.now().is_over() { return :wait }
-  unless_blocked(@prospect().move_on(@day.coming_turn()), @day.now())
+  unless_blocked(@forecast_plan().move_on(@day.coming_turn()), @day.now())
 }
 
 pub fn Game.forecast(self) -> Day {
   claim terminates
   claim never panics
   claim result.now().is_over()
-  claim result.begins_like(@day, @day.turn()) and @prospect().leads_to(result)
+  claim result.begins_like(@day, @day.turn()) and @forecast_plan().leads_to(result)
   claim if @day.now().is_over() { result == @day }
   claim if @is_on_hint() { goes_on_with(@day, @aimed_move(), result) }
 
-  plan = @prospect()
+  plan = @forecast_plan()
   finished = plan.played(@puzzle.dawn)
   proof plan_comes_true(plan, @day, finished)
   finished
@@ -199,11 +200,16 @@ pub fn Game.forecast(self) -> Day {
 // the plan's own day.
 pub fn Game.blocked(self, turn: Size) -> Refusal? {
   require 1 <= turn <= last_turn
-  claim if @prospect().move_on(turn) == @plan.move_on(turn) {
+  claim if @forecast_plan().move_on(turn) == @plan.move_on(turn) {
     (result is none) == (@plan.move_on(turn) == (@forecast().moves.get(turn - 1) else :wait))
   }
 
-  plan = if @prospect().move_on(turn) == @plan.move_on(turn) { @prospect() } else { @plan }
+  plan = if @forecast_plan().move_on(turn) == @plan.move_on(turn) {
+    @forecast_plan()
+  } else {
+    @plan
+  }
+
   plan.blocked_in(plan.played(@puzzle.dawn), turn)
 }
 
@@ -220,7 +226,7 @@ pub fn Game.lift(edit self, spot: Spot) {
 }
 
 pub fn Game.put_down(edit self) {
-  claim @held is none and @hinted is none and @prospect() == @plan
+  claim @held is none and @hinted is none and @forecast_plan() == @plan
 
   @hinted = none
   @aim = none
@@ -252,7 +258,7 @@ pub fn Game.play_turn(edit self) -> Bool {
   claim @held is none
 
   spec foretold = @forecast()
-  (plan, move) = (@prospect(), @planned())
+  (plan, move) = (@forecast_plan(), @coming_move())
   @put_down()
   if not @day.play(move) { return false }
   @plan = plan
@@ -289,7 +295,7 @@ pub fn Game.choose(edit self, spot: Spot) -> Response {
 pub proof fn every_move_can_be_chosen(game: Game, move: Move, from: Spot, to: Spot) {
   require game.held is none and game.day.now().refusal(move) is none
   require ends_of(game.day.now(), move) == some((from, to))
-  claim after_choosing(after_choosing(game, from), to).planned() == move
+  claim after_choosing(after_choosing(game, from), to).coming_move() == move
 }
 
 spec fn after_choosing(game: Game, spot: Spot) -> Game {
@@ -302,7 +308,7 @@ spec fn after_choosing(game: Game, spot: Spot) -> Game {
 // the one that's forecast.
 pub fn Game.furthest_turn(self) -> Size {
   claim result <= @forecast().turn()
-  claim if @prospect() == @plan { result == @forecast().turn() }
+  claim if @forecast_plan() == @plan { result == @forecast().turn() }
 
   min(@forecast().turn(), @plan.played(@puzzle.dawn).turn())
 }
@@ -381,9 +387,9 @@ pub fn Game.hint(edit self) -> Advice {
   claim result.spares_short_wins(@day)
   claim (old @adviser).has_no_shorter_way(result, @day)
   claim if result is :play(move, _) {
-    @is_on_hint() and @planned() == move and goes_on_with(@day, move, @forecast())
+    @is_on_hint() and @coming_move() == move and goes_on_with(@day, move, @forecast())
   } else {
-    @prospect() == @plan
+    @forecast_plan() == @plan
   }
 
   @put_down()

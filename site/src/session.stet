@@ -43,8 +43,8 @@ pub live held = @game.held
 pub live aim = @game.aim
 pub live hinted = @game.hinted
 pub live is_on_hint = @game.is_on_hint()
-pub live planned = @game.planned()
-pub live prospect = @game.prospect()
+pub live coming_move = @game.coming_move()
+pub live forecast_plan = @game.forecast_plan()
 pub live forecast = @game.forecast()
 pub live furthest_turn = @game.furthest_turn()
 

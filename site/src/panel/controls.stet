@@ -13,7 +13,7 @@ pub view Controls() {
     </p>
     <div class="buttons">
       <button class="play" class.primary={not is_settled} on.click={session.play_turn()}>
-        <Icon name={icons.sun}/>{words.move_name(session.puzzle.mound, session.planned)}
+        <Icon name={icons.sun}/>{words.move_name(session.puzzle.mound, session.coming_move)}
       </button>
       if session.aim is none or session.is_on_hint {
         <button

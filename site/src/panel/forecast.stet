@@ -14,7 +14,7 @@ pub view Forecast() {
     <h3>
       {words.premise(
         session.puzzle.mound,
-        session.prospect,
+        session.forecast_plan,
         session.day.coming_turn(),
         session.aim is not none,
       )}

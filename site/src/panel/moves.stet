@@ -34,7 +34,7 @@ view Row(turn: Size) {
 
   move = session.plan.move_on(turn)
 
-  <li id="row-{turn}" class.replaced={session.prospect.move_on(turn) != move} tabindex="-1">
+  <li id="row-{turn}" class.replaced={session.forecast_plan.move_on(turn) != move} tabindex="-1">
     <span id="wording-{turn}" class="wording">
       <b>"Turn {turn} "</b>
       <span>{words.full_move_name(session.puzzle.mound, move)}</span>

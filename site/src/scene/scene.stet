@@ -83,10 +83,10 @@ view Outdoors(now: Nest, next: Nest) {
 
 // A faint copy of what the coming turn would move, in the spot where it would go.
 view Ghost() {
-  (_, spot) = ends_of(session.now, session.planned) else return
+  (_, spot) = ends_of(session.now, session.coming_move) else return
 
   <At class="preview" point={center_of(session.puzzle.mound, spot)}>
-    <Load move={session.planned}/>
+    <Load move={session.coming_move}/>
   </At>
 }
 
