@@ -1,5 +1,6 @@
 // A day that's being played, with its plan and whatever the player has picked up. Only the methods
 // here can change it, so their claims hold for the mouse, a finger, the keys and the hints alike.
+import ./hand { Hand }
 import ./plan_code
 import ./puzzles/advice { Advice, Adviser }
 import ./puzzles/catalog { PuzzleId }
@@ -11,28 +12,22 @@ import ./rules/sun { last_turn }
 import ./saved_game { SavedGame }
 import ./spots { Spot, allowed_move, can_lift, ends_of }
 
-// `held` is where the larva or the plug in hand came from, and `aim` is where it's being tried.
-// `hinted` is the move or the wait of a hint that hasn't been played or dismissed.
+// `pointed` is where the player is trying what's in hand, unless that's just where a hint puts it.
 pub type Game {
   pub readonly id: PuzzleId,
   pub readonly puzzle: Puzzle,
   pub readonly day: Day,
   pub readonly plan: Plan,
-  pub readonly held: Spot? = none,
-  pub readonly aim: Spot? = none,
-  pub readonly hinted: Move? = none,
+  hand: Hand = :empty,
+  pointed: Spot? = none,
   adviser: Adviser,
 }
   claim @day.nests[0] == @puzzle.dawn and @adviser.dawn == @puzzle.dawn
   claim @plan.leads_to(@day) and @plan.moves.all(move => @puzzle.dawn.knows(move))
-  claim if @aim is some(spot) { allowed_move(@day.now(), @held, spot) is not none }
-  claim if @hinted is some(move) {
-    @day.now().refusal(move) is none
-      and if move == :wait {
-        @held is none
-      } else {
-        allowed_move(@day.now(), @held, hinted_spot(@day.now(), @hinted)) == move
-      }
+  claim if @hand is :hint(move) { @day.now().refusal(move) is none }
+  claim if @pointed is some(spot) {
+    allowed_move(@day.now(), @hand.held(@day.now()), spot) is not none
+      and spot != @hand.hinted_spot(@day.now())
   }
   claim every method { @id == old @id and identical(@puzzle, old @puzzle) }
   claim every method { @adviser.remembers(old @adviser) }
@@ -143,18 +138,43 @@ pub proof fn link_brings_the_same_day(sender: Game, friend: Game) {
   plan_code.every_plan_reads_back(sender.plan)
 }
 
-// This is `:wait` while nothing is aimed at.
-fn Game.aimed_move(self) -> Move { allowed_move(@day.now(), @held, @aim) else :wait }
+// Where the larva or the plug in hand came from.
+pub fn Game.held(self) -> Spot? { @hand.held(@day.now()) }
+
+// Where it's being tried, whether by the player or by a hint.
+pub fn Game.aim(self) -> Spot? {
+  claim if result is some(spot) { @can_drop(spot) }
+
+  if @pointed is none { @hand.hinted_spot(@day.now()) } else { @pointed }
+}
+
+// The move or the wait of a hint that hasn't been played or dismissed.
+pub fn Game.hinted_move(self) -> Move? { @hand.hinted_move() }
+
+// The move that's being tried in place of the coming turn's, if any is.
+fn Game.tried_move(self) -> Move? {
+  claim if @aim() is none {
+    result == @hinted_move() and result is none | some(:wait)
+  } else {
+    result is not none and result == allowed_move(@day.now(), @held(), @aim())
+  }
+
+  if @pointed is none { @hinted_move() } else { allowed_move(@day.now(), @held(), @pointed) }
+}
 
 // Whether the forecast is a hint's, as it is unless the player points somewhere else.
-pub fn Game.is_on_hint(self) -> Bool { @hinted == @aimed_move() }
+pub fn Game.is_on_hint(self) -> Bool {
+  claim result == (@hinted_move() is not none and @tried_move() == @hinted_move())
+
+  @hand is :hint(_) and @pointed is none
+}
 
 // The plan that's forecast, which is the game's own with any move that's being tried. It becomes
 // the game's own if the coming turn is played.
 pub fn Game.forecast_plan(self) -> Plan {
   claim every turn in 1..=12 {
-    if turn == @day.coming_turn() and (@aim is not none or @is_on_hint()) {
-      result.move_on(turn) == @aimed_move()
+    if turn == @day.coming_turn() and @tried_move() is some(move) {
+      result.move_on(turn) == move
     } else if turn > @day.coming_turn() and @is_on_hint() {
       result.move_on(turn) == :wait
     } else {
@@ -162,18 +182,15 @@ pub fn Game.forecast_plan(self) -> Plan {
     }
   }
 
-  turn = @day.coming_turn()
-  if @is_on_hint() {
-    return Plan(@plan.moves[..@day.turn()]).with_move(turn, @aimed_move())
-  }
-
-  if @aim is none { @plan } else { @plan.with_move(turn, @aimed_move()) }
+  move = @tried_move() else return @plan
+  base = if @is_on_hint() { Plan(@plan.moves[..@day.turn()]) } else { @plan }
+  base.with_move(@day.coming_turn(), move)
 }
 
 // The move that the coming turn would really make.
 pub fn Game.coming_move(self) -> Move {
-  claim if @aim is some(to) {
-    @held is some(from) and ends_of(@day.now(), result) == some((from, to))
+  claim if @aim() is some(to) {
+    @held() is some(from) and ends_of(@day.now(), result) == some((from, to))
   } else {
     result == :wait or result == @plan.move_on(@day.coming_turn())
   }
@@ -188,7 +205,9 @@ pub fn Game.forecast(self) -> Day {
   claim result.now().is_over()
   claim result.begins_like(@day, @day.turn()) and @forecast_plan().leads_to(result)
   claim if @day.now().is_over() { result == @day }
-  claim if @is_on_hint() { goes_on_with(@day, @aimed_move(), result) }
+  claim if @is_on_hint() {
+    @hinted_move() is some(move) and goes_on_with(@day, move, result)
+  }
 
   plan = @forecast_plan()
   finished = plan.played(@puzzle.dawn)
@@ -213,49 +232,49 @@ pub fn Game.blocked(self, turn: Size) -> Refusal? {
   plan.blocked_in(plan.played(@puzzle.dawn), turn)
 }
 
-pub fn Game.can_drop(self, spot: Spot) -> Bool { allowed_move(@day.now(), @held, spot) is not none }
+pub fn Game.can_drop(self, spot: Spot) -> Bool {
+  allowed_move(@day.now(), @held(), spot) is not none
+}
 
 pub fn Game.lift(edit self, spot: Spot) {
-  claim @held == spot and (if @hinted is none { @aim is none } else { @is_on_hint() })
-  claim @hinted == (if old @held == spot { old @hinted } else { none })
+  claim @held() == spot and (if @hinted_move() is none { @aim() is none } else { @is_on_hint() })
+  claim @hinted_move() == (if old @held() == spot { old @hinted_move() } else { none })
 
   // Dragging what a hint has picked up is a way to play that hint.
-  if @held != spot { @hinted = none }
-  @aim = hinted_spot(@day.now(), @hinted)
-  @held = spot
+  if @held() != spot { @hand = :holding(spot) }
+  @pointed = none
 }
 
 pub fn Game.put_down(edit self) {
-  claim @held is none and @hinted is none and @forecast_plan() == @plan
+  claim @held() is none and @hinted_move() is none and @forecast_plan() == @plan
 
-  @hinted = none
-  @aim = none
-  @held = none
+  @hand = :empty
+  @pointed = none
 }
 
 pub fn Game.aim_at(edit self, spot: Spot) {
-  claim @held == old @held
-  claim @aim == (if allowed_move(@day.now(), @held, spot) is none { old @aim } else { some(spot) })
+  claim @held() == old @held() and @hinted_move() == old @hinted_move()
+  claim @aim()
+    == (if allowed_move(@day.now(), @held(), spot) is none { old @aim() } else { some(spot) })
 
-  if @can_drop(spot) { @aim = spot }
+  if not @can_drop(spot) { return }
+  @pointed = if spot == @hand.hinted_spot(@day.now()) { none } else { spot }
 }
 
 pub fn Game.aim_away(edit self, spot: Spot) {
-  claim @hinted == old @hinted
-  claim if old @aim == spot {
-    if @hinted is none { @aim is none } else { @is_on_hint() }
+  claim @hinted_move() == old @hinted_move()
+  claim if old @aim() == spot {
+    if @hinted_move() is none { @aim() is none } else { @is_on_hint() }
   }
 
-  if @aim == spot { @aim = hinted_spot(@day.now(), @hinted) }
+  if @pointed == spot { @pointed = none }
 }
-
-fn hinted_spot(nest: Nest, hinted: Move?) -> Spot? { (try ends_of(nest, try hinted)).1 }
 
 // Returns false if the day is over.
 pub fn Game.play_turn(edit self) -> Bool {
   claim result == not old @day.now().is_over()
   claim if result { went_as_forecast(old self, self) } else { identical(@day, old @day) }
-  claim @held is none
+  claim @held() is none
 
   spec foretold = @forecast()
   (plan, move) = (@forecast_plan(), @coming_move())
@@ -271,20 +290,19 @@ pub type Response = moved | changed_hand | refused
 // A move is made only once its forecast is showing. A mouse has aimed at the spot by the time that
 // it clicks, while a finger aims with one tap and moves with a second.
 pub fn Game.choose(edit self, spot: Spot) -> Response {
-  claim (result == :moved) == (old @aim == spot)
-  claim @hinted is none or (result == :changed_hand and @aim == spot)
+  claim (result == :moved) == (old @aim() == spot)
+  claim @hinted_move() is none or (result == :changed_hand and @aim() == spot)
   claim if result == :moved { went_as_forecast(old self, self) } else { identical(@day, old @day) }
 
-  if @aim == spot and @play_turn() { return :moved }
-  if @held == spot {
+  if @aim() == spot and @play_turn() { return :moved }
+  if @held() == spot {
     @put_down()
   } else if @can_drop(spot) {
-    @aim = spot
+    @aim_at(spot)
   } else if can_lift(@day.now(), spot) {
     @lift(spot)
   } else {
-    if @is_on_hint() { @aim = none }
-    @hinted = none
+    @hand = @hand.without_hint(@day.now())
     return :refused
   }
 
@@ -293,7 +311,7 @@ pub fn Game.choose(edit self, spot: Spot) -> Response {
 
 // With an empty hand, choosing the two ends of any move that's allowed shows its forecast.
 pub proof fn every_move_can_be_chosen(game: Game, move: Move, from: Spot, to: Spot) {
-  require game.held is none and game.day.now().refusal(move) is none
+  require game.held() is none and game.day.now().refusal(move) is none
   require ends_of(game.day.now(), move) == some((from, to))
   claim after_choosing(after_choosing(game, from), to).coming_move() == move
 }
@@ -316,7 +334,7 @@ pub fn Game.furthest_turn(self) -> Size {
 // Makes this the coming turn.
 pub fn Game.go_to(edit self, turn: Size) {
   require 1 <= turn <= @furthest_turn()
-  claim @day.coming_turn() == turn and @held is none
+  claim @day.coming_turn() == turn and @held() is none
   claim @plan == old @plan and @forecast() == (old @plan).played(@puzzle.dawn)
 
   // Nothing can be won this way.
@@ -329,7 +347,7 @@ pub fn Game.go_to(edit self, turn: Size) {
 
 pub fn Game.undo(edit self) {
   require @day.turn() > 0
-  claim @day.moves == (old @day.moves)[..old @day.turn() - 1] and @held is none
+  claim @day.moves == (old @day.moves)[..old @day.turn() - 1] and @held() is none
   claim every turn in 1..=12 {
     @plan.move_on(turn)
       == (if turn == @day.coming_turn() { :wait } else { (old @plan).move_on(turn) })
@@ -341,7 +359,7 @@ pub fn Game.undo(edit self) {
 }
 
 pub fn Game.restart(edit self) {
-  claim @day.turn() == 0 and @held is none and @plan.moves.all(move => move == :wait)
+  claim @day.turn() == 0 and @held() is none and @plan.moves.all(move => move == :wait)
 
   @put_down()
   @day.rewind(0)
@@ -361,7 +379,7 @@ pub fn Game.can_edit(self, turn: Size, kind: Edit) -> Bool {
 
 pub fn Game.edit_plan(edit self, turn: Size, kind: Edit) {
   require @can_edit(turn, kind)
-  claim identical(@day, old @day) and @held is none
+  claim identical(@day, old @day) and @held() is none
   claim @plan.moves[..@day.turn()] == (old @plan.moves)[..@day.turn()]
 
   spec was = old @plan
@@ -394,12 +412,6 @@ pub fn Game.hint(edit self) -> Advice {
 
   @put_down()
   advice = @adviser.advise(@day)
-  :play(move, _) = advice else return advice
-  if ends_of(@day.now(), move) is some((from, to)) {
-    @lift(from)
-    @aim_at(to)
-  }
-
-  @hinted = move
+  if advice is :play(move, _) { @hand = :hint(move) }
   advice
 }

@@ -39,9 +39,9 @@ pub live day = @game.day
 pub live now = @day.now()
 pub live plan = @game.plan
 pub live has_moves_to_come = @plan.has_moves_after(@day.turn())
-pub live held = @game.held
-pub live aim = @game.aim
-pub live hinted = @game.hinted
+pub live held = @game.held()
+pub live aim = @game.aim()
+live has_hint = @game.hinted_move() is not none
 pub live is_on_hint = @game.is_on_hint()
 pub live coming_move = @game.coming_move()
 pub live forecast_plan = @game.forecast_plan()
@@ -191,13 +191,19 @@ pub fn aim_away(spot: Spot) {
   if not @is_asking { @game.aim_away(spot) }
 }
 
+// Tabbing off a spot brings a hint's forecast back, as pointing away does. Without a hint the move
+// stays aimed, so that Tab can go on to the button that makes it.
+pub fn tab_away(spot: Spot) {
+  if @has_hint { aim_away(spot) }
+}
+
 pub fn choose(spot: Spot) {
   if @aim == spot and asks_first(:play_turn) { return }
   response = @game.choose(spot)
   if response == :refused {
     @remark = words.objection(@now, @held, spot)
-  } else if @hinted is none {
-    step_in()
+  } else {
+    step_in_unless_hinted()
   }
 
   if response == :moved { finish_turn() }
@@ -205,7 +211,12 @@ pub fn choose(spot: Spot) {
 
 pub fn lift(spot: Spot) {
   @game.lift(spot)
-  if @hinted is none { step_in() }
+  step_in_unless_hinted()
+}
+
+// If a hint has outlasted what the player did, then so must its words.
+fn step_in_unless_hinted() {
+  if not @has_hint { step_in() }
 }
 
 pub fn put_down() {

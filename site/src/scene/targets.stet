@@ -60,7 +60,7 @@ view Target(spot: Spot) {
     on.click={session.choose(spot)}
     on.keydown.enter.prevent={if not event.repeat { session.choose(spot) }}
     on.keydown.space.prevent={if not event.repeat { session.choose(spot) }}
-    on.keydown={if event.key == "Tab" and session.hinted is not none { session.aim_away(spot) }}
+    on.keydown={if event.key == "Tab" { session.tab_away(spot) }}
     on.keyup={if event.key == "Tab" { session.aim_at(spot) }}
     on.pointerenter={if can_hover(event) { session.aim_at(spot) }}
     on.pointerleave={if can_hover(event) { leave(spot) }}
