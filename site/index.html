@@ -8,5 +8,5 @@
   %SCRIPTS%
   %STYLES%
 </head>
-<body></body>
+<body><div id="cramped"></div></body>
 </html>

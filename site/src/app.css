@@ -28,7 +28,12 @@ h1 { margin: 0; color: var(--primary-text); font-size: 1.3rem; white-space: nowr
 
 @media (height > 1000px) { .panel { gap: 0.6rem; } }
 
+/* This shows wherever the prompt may be out of sight, which is how remark.stet knows. */
+:global(#cramped) { display: none; }
+@media (height < 40em) { :global(#cramped) { display: contents; } }
+
 @media (width < 760px), (orientation: portrait) {
+  :global(#cramped) { display: contents; }
   .game { grid-template: "masthead" "stage" "panel" / minmax(0, 1fr); height: auto; }
   .masthead { padding: 0.25rem 0.4rem 0.25rem 0.9rem; }
   .stage :global(.scene) { max-height: 62dvh; }

@@ -1,11 +1,11 @@
 // The game that's being played, and what the page does around each change to it.
 import browser
 import router
-import widgets/toasts
 import ./address
 import ./game { Game }
 import ./progress
 import ./puzzles/catalog { PuzzleId }
+import ./remark
 import ./rules/nest { Refusal }
 import ./rules/plan { Edit }
 import ./saved_game { SavedGame }
@@ -28,9 +28,6 @@ pub type Change = play_turn | run_day | go_to(Size) | restart | edit_plan(Size, 
 data Question { change: Change, game: Game }
 
 var question: Question? = none
-
-// An answer to the last thing that the player did, which is shown in place of the usual prompt.
-pub var remark: Text? = none
 
 pub live is_asking = @question is not none
 pub live id = @game.id
@@ -86,7 +83,7 @@ fn open_address() {
   } else {
     open(progress.last_played() else catalog.first)
     show_plain_address()
-    if code is not none { reject_link() }
+    if code is not none { announce(unreadable) }
   }
 }
 
@@ -99,7 +96,7 @@ fn open(wanted: PuzzleId) {
 }
 
 fn take_up(code: Str) {
-  linked = @game.with_linked_plan(code) else return reject_link()
+  linked = @game.with_linked_plan(code) else return announce(unreadable)
 
   // Looking at a link mustn't cost the player a game of their own.
   if @day.turn() == 0 and not @has_moves_to_come { progress.keep_place(linked) }
@@ -108,22 +105,9 @@ fn take_up(code: Str) {
   announce("This plan came from a link.")
 }
 
-// The results have no prompt to show a remark in.
-fn reject_link() {
-  message = "That link's plan couldn't be read."
-  if @now.is_over() { toasts.show(message, duration: 10s) } else { announce(message) }
-}
+const unreadable = "That link's plan couldn't be read."
 
-// In a small window the prompt may be out of sight, so a toast repeats it. Only a toast that has a
-// button can be taken away, as this must be once the remark is out of date.
-action announce(message: Str) {
-  restart if running
-
-  @remark = message
-  if Window.matches_media("(width < 760px), (orientation: portrait), (height < 40em)") {
-    _ = await toasts.show_with_button(message, "OK")
-  }
-}
+fn announce(news: Str) { remark.announce(news, has_prompt: not @now.is_over()) }
 
 // Every change to a link's game begins here. Returns true if it has to wait for an answer.
 fn asks_first(change: Change) -> Bool {
@@ -174,12 +158,7 @@ fn show_plain_address() {
 // The player has done something, so the day stops running and the last remark is out of date.
 fn step_in() {
   run_day.stop()
-  drop_remark()
-}
-
-fn drop_remark() {
-  announce.stop()
-  @remark = none
+  remark.clear()
 }
 
 pub fn can_drop(spot: Spot) -> Bool { @game.can_drop(spot) }
@@ -201,7 +180,7 @@ pub fn choose(spot: Spot) {
   if @aim == spot and asks_first(:play_turn) { return }
   response = @game.choose(spot)
   if response == :refused {
-    @remark = words.objection(@now, @held, spot)
+    remark.say(words.objection(@now, @held, spot))
   } else {
     step_in_unless_hinted()
   }
@@ -279,7 +258,7 @@ pub action run_day() {
   skip if running
 
   if asks_first(:run_day) { return }
-  drop_remark()
+  remark.clear()
   while @game.play_turn() {
     finish_turn()
     await sleep(550ms)
@@ -291,5 +270,5 @@ pub fn hint() {
   step_in()
   advice = @game.hint()
   warning = if @is_on_hint and @has_moves_to_come { " This will replace your plan." } else { "" }
-  @remark = words.hint(@puzzle.mound, @day.turn(), advice) + warning
+  remark.say(words.hint(@puzzle.mound, @day.turn(), advice) + warning)
 }

@@ -1,5 +1,6 @@
 // The prompt, and the buttons that move the day forward and back.
 import icons { Icon }
+import ../remark
 import ../session
 import ../words
 import ./sharing { CopyLink }
@@ -8,8 +9,8 @@ pub view Controls() {
   is_settled = session.aim is none and (session.forecast.is_won() or session.now.any_hatched())
 
   <div class="controls">
-    <p role="status" class.remark={session.remark is not none}>
-      {session.remark else words.prompt(session.now, session.held, session.forecast)}
+    <p role="status" class.remark={remark.text is not none}>
+      {remark.text else words.prompt(session.now, session.held, session.forecast)}
     </p>
     <div class="buttons">
       <button class="play" class.primary={not is_settled} on.click={session.play_turn()}>
