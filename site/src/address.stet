@@ -19,3 +19,16 @@ pub fn nest() -> PuzzleId? { catalog.parse(try router.query("nest")) }
 
 // The plan in the present address, as it's spelled there. It may not be readable.
 pub fn spelled_plan() -> Text? { router.query("plan") }
+
+// The address that the open game belongs to.
+var followed_url = ""
+
+pub fn is_followed() -> Bool { router.url == @followed_url }
+
+pub fn mark_followed() { @followed_url = router.url }
+
+// Shows the open game's plain address in the present one's place, without opening it afresh.
+pub fn make_plain(id: PuzzleId) {
+  router.replace(of_nest(id))
+  mark_followed()
+}

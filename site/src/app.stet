@@ -2,7 +2,9 @@ import icons { Icon }
 import widgets/shortcuts
 import widgets/toasts
 import widgets/tooltips
+import ./changes
 import ./commands
+import ./navigation
 import ./panel/controls { Controls }
 import ./panel/forecast { Forecast, Legend }
 import ./panel/help { Help }
@@ -20,6 +22,10 @@ with Copier = BrowserCopier {}
 
 // Nothing else writes to what the browser keeps. What these three write is only tested.
 claim never uses Storage.set except [progress.keep_place, progress.record_win, sound.toggle]
+
+// No control can change or save a game without going through the check that asks about a link's.
+claim never uses session.make except [changes.request, changes.replace_own_game]
+claim never uses progress.keep_place except [session.make, session.run_day, navigation.open_link]
 
 view Page() {
   var keys = shortcuts.Listener()

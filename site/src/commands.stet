@@ -1,5 +1,6 @@
 // The keyboard's shortcuts.
 import widgets/shortcuts { Command }
+import ./changes
 import ./session
 
 pub type Shortcut = play | undo | hint | put_down
@@ -17,8 +18,8 @@ pub const all: List<Command<Shortcut>> = [
 
 pub fn run(shortcut: Shortcut) {
   match shortcut {
-    :play => session.play_turn()
-    :undo => session.undo()
+    :play => changes.request(:play_turn)
+    :undo => changes.request(:undo)
     :hint => session.hint()
     :put_down => session.put_down()
   }

@@ -32,9 +32,9 @@ pub type Game {
   claim every method { @id == old @id and identical(@puzzle, old @puzzle) }
   claim every method { @adviser.remembers(old @adviser) }
 
-  // No turn is ever played but the one that was being forecast, and nothing else changes the plan.
-  claim every method except [go_to, undo, restart, edit_plan] {
-    (identical(@day, old @day) and @plan == old @plan) or went_as_forecast(old self, self)
+  // Nothing else changes the day or the plan.
+  claim every method except [play_turn, go_to, undo, restart, edit_plan] {
+    identical(@day, old @day) and @plan == old @plan
   }
 
 // Whether `after` is one turn on, by the coming move, with the nest just as the forecast had it,
@@ -273,7 +273,12 @@ pub fn Game.aim_away(edit self, spot: Spot) {
 // Returns false if the day is over.
 pub fn Game.play_turn(edit self) -> Bool {
   claim result == not old @day.now().is_over()
-  claim if result { went_as_forecast(old self, self) } else { identical(@day, old @day) }
+  claim if result {
+    went_as_forecast(old self, self)
+  } else {
+    identical(@day, old @day) and @plan == old @plan
+  }
+
   claim @held() is none
 
   spec foretold = @forecast()
@@ -285,16 +290,17 @@ pub fn Game.play_turn(edit self) -> Bool {
   true
 }
 
-pub type Response = moved | changed_hand | refused
+pub type Response = confirmed | changed_hand | refused
 
-// A move is made only once its forecast is showing. A mouse has aimed at the spot by the time that
-// it clicks, while a finger aims with one tap and moves with a second.
+// A move is confirmed, and so is to be played, only once its forecast is showing. A mouse has aimed
+// at the spot by the time that it clicks, while a finger aims with one tap and confirms with a
+// second.
 pub fn Game.choose(edit self, spot: Spot) -> Response {
-  claim (result == :moved) == (old @aim() == spot)
-  claim @hinted_move() is none or (result == :changed_hand and @aim() == spot)
-  claim if result == :moved { went_as_forecast(old self, self) } else { identical(@day, old @day) }
+  claim (result == :confirmed) == (old @aim() == spot)
+  claim @hinted_move() is none or (result != :refused and @aim() == spot)
+  claim if result == :confirmed { identical(self, old self) }
 
-  if @aim() == spot and @play_turn() { return :moved }
+  if @aim() == spot { return :confirmed }
   if @held() == spot {
     @put_down()
   } else if @can_drop(spot) {

@@ -27,7 +27,8 @@ fn take_step(edit game: Game, edit model: Model, step: Step) {
       if moves.is_empty() { return }
       move = moves[Int(pick) % moves.size]
       (from, to) = ends_of(game.day.now(), move) else return
-      for spot in [from, to, to] { _ = game.choose(spot) }
+      for spot in [from, to] { _ = game.choose(spot) }
+      expect game.choose(to) == :confirmed and game.play_turn()
       model.moves[model.coming] = move
       model.coming += 1
     }

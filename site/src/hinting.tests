@@ -2,7 +2,9 @@
 import test_tabs { BrowserTab, css, open_tab }
 import ./testing/devices { open_touch_screen }
 import ./testing/games { plan_for_the_queen, plug_the_spring }
-import ./testing/readings { in_hand, play_button, premise, prompt, score, stars_won, to_come, turns_played, verdict }
+import ./testing/readings {
+  in_hand, play_button, premise, prompt, score, stars_won, to_come, turns_played, verdict,
+}
 import ./testing/steps { follow_hints, go_to, move, pass, play_a_hint, run_out_the_day }
 
 with test_tabs

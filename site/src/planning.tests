@@ -1,6 +1,9 @@
 import test_tabs { css, open_tab, wait }
 import ./testing/games { plan_for_the_queen, plug_the_spring }
-import ./testing/readings { best_stars, blocked, coming_turn, play_button, premise, score, stars_won, to_come, turns_played, verdict }
+import ./testing/readings {
+  best_stars, blocked, coming_turn, play_button, premise, score, stars_won, to_come, turns_played,
+  verdict,
+}
 import ./testing/steps { go_to, move, pass, run_out_the_day }
 
 with test_tabs

@@ -2,7 +2,9 @@
 import random
 import test_tabs { BrowserTab, open_tab }
 import ./testing/games { plan_for_the_queen }
-import ./testing/readings { best_stars, play_button, premise, residents, score, stars_won, turns_played, verdict }
+import ./testing/readings {
+  best_stars, play_button, premise, residents, score, stars_won, turns_played, verdict,
+}
 import ./testing/steps { go_to, move, pass }
 
 with test_tabs

@@ -2,7 +2,9 @@
 import test_tabs { BrowserTab, css, open_tab, wait }
 import ./commands
 import ./testing/games { queen_link, welcome }
-import ./testing/readings { coming_turn, premise, prompt, score, stars_won, to_come, turns_played, verdict }
+import ./testing/readings {
+  coming_turn, premise, prompt, score, stars_won, to_come, turns_played, verdict,
+}
 import ./testing/selectors { edit_button }
 import ./testing/steps { Way, confirm, go_to, move, pass, run_out_the_day, try_out }
 

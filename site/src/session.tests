@@ -1,7 +1,9 @@
 import test_tabs { css, open_tab, wait }
 import ./testing/devices { open_touch_screen }
 import ./testing/games { queen_link }
-import ./testing/readings { coming_turn, prompt, residents, score, thermometers, to_come, turns_played, verdict }
+import ./testing/readings {
+  coming_turn, prompt, residents, score, thermometers, to_come, turns_played, verdict,
+}
 import ./testing/steps { move, pass }
 
 with test_tabs

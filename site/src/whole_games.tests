@@ -8,7 +8,9 @@ import ./rules/day { Day }
 import ./rules/nest { Move, Nest }
 import ./spots { Spot, allowed_move }
 import ./testing/games { sample_nests }
-import ./testing/readings { forecast_heat, lanes, present_heat, prompt, stars_won, turns_played, verdict }
+import ./testing/readings {
+  forecast_heat, lanes, present_heat, prompt, stars_won, turns_played, verdict,
+}
 import ./testing/selectors { all_spots, target, targets }
 import ./testing/steps { Way, confirm, move, run_out_the_day, try_out }
 

@@ -1,5 +1,6 @@
 // The prompt, and the buttons that move the day forward and back.
 import icons { Icon }
+import ../changes
 import ../remark
 import ../session
 import ../words
@@ -13,16 +14,16 @@ pub view Controls() {
       {remark.text else words.prompt(session.now, session.held, session.forecast)}
     </p>
     <div class="buttons">
-      <button class="play" class.primary={not is_settled} on.click={session.play_turn()}>
+      <button class="play" class.primary={not is_settled} on.click={changes.request(:play_turn)}>
         <Icon name={icons.sun}/>{words.move_name(session.puzzle.mound, session.coming_move)}
       </button>
       if session.aim is none or session.is_on_hint {
         <button
           class="run"
           class.primary={is_settled}
-          on.click={if session.run_day.running { session.put_down() } else { session.run_day() }}
+          on.click={if session.is_running { session.put_down() } else { changes.request(:run_day) }}
         >
-          if session.run_day.running {
+          if session.is_running {
             <Icon name={icons.pause}/>"Pause"
           } else {
             <Icon name={icons.fast_forward}/>"Let the day run"
@@ -31,12 +32,12 @@ pub view Controls() {
       }
     </div>
     <div class="buttons minor">
-      <button disabled={session.day.turn() == 0} on.click={session.undo()}>
+      <button disabled={session.day.turn() == 0} on.click={changes.request(:undo)}>
         <Icon name={icons.undo_2}/>"Undo"
       </button>
       <button
         disabled={session.day.turn() == 0 and not session.has_moves_to_come}
-        on.click={session.restart()}
+        on.click={changes.request(:restart)}
       >
         <Icon name={icons.sunrise}/>"Restart"
       </button>

@@ -1,6 +1,7 @@
 // Each larva's day as a row of turns: those that it has had, and then those that are forecast.
 import icons { Icon }
 import ../brood
+import ../changes
 import ../rules/day { Day }
 import ../rules/larva { Climate, maturity }
 import ../rules/sun { Door, last_turn }
@@ -59,7 +60,7 @@ view TurnButton(turn: Size) {
     aria-label="Go to turn {turn}"
     aria-current={if is_coming { "step" }}
     disabled={turn > session.furthest_turn}
-    on.click={session.go_to(turn)}
+    on.click={changes.request(:go_to(turn))}
   >
     {turn}
   </button>

@@ -1,4 +1,5 @@
 // The plan's moves that are still to come, with the buttons that edit them.
+import ../changes
 import ../rules/plan { Edit }
 import ../session
 import ../words
@@ -28,8 +29,8 @@ pub fn follow_edit(turn: Size, kind: Edit) {
 
 view Row(turn: Size) {
   fn press(kind: Edit) {
-    session.edit_plan(turn, kind)
-    if not session.is_asking { follow_edit(turn, kind) }
+    changes.request(:edit_plan(turn, kind))
+    if not changes.is_asking { follow_edit(turn, kind) }
   }
 
   move = session.plan.move_on(turn)

@@ -2,7 +2,9 @@
 import test_tabs { BrowserTab, css, open_tab, wait }
 import ../testing/devices { open_touch_screen }
 import ../testing/games { plan_for_the_queen, plug_the_spring, queen_link, welcome }
-import ../testing/readings { blocked, play_button, prompt, score, stars_won, to_come, turns_played, verdict }
+import ../testing/readings {
+  blocked, play_button, prompt, score, stars_won, to_come, turns_played, verdict,
+}
 import ../testing/selectors { edit_button }
 import ../testing/steps { go_to, move, pass, run_out_the_day }
 

@@ -3,6 +3,7 @@ import fields
 import icons { Icon }
 import extra/data_table { Column }
 import ../brood
+import ../changes
 import ../rules/day { Day }
 import ../session
 import ../words
@@ -47,7 +48,12 @@ fn columns(brood_size: Size) -> List<Column> {
 view Replay(turn: Size) {
   label = "Play turn {turn} again"
 
-  <button class="ghost small" aria-label={label} data-tip={label} on.click={session.go_to(turn)}>
+  <button
+    class="ghost small"
+    aria-label={label}
+    data-tip={label}
+    on.click={changes.request(:go_to(turn))}
+  >
     <Icon name={icons.undo_2}/>{turn}
   </button>
 }

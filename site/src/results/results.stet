@@ -3,6 +3,7 @@ import icons { Icon }
 import widgets/tabs
 import ../address
 import ../brood
+import ../changes
 import ../panel/forecast { Legend }
 import ../panel/nests { Stars }
 import ../panel/sharing { CopyLink }
@@ -64,8 +65,8 @@ view Outcome(day: Day) {
 
 view NextSteps(is_won: Bool) {
   <div class="next-steps">
-    <button on.click={session.undo()}><Icon name={icons.undo_2}/>"Undo"</button>
-    <button class.primary={not is_won} on.click={session.restart()}>
+    <button on.click={changes.request(:undo)}><Icon name={icons.undo_2}/>"Undo"</button>
+    <button class.primary={not is_won} on.click={changes.request(:restart)}>
       <Icon name={icons.sunrise}/>"Restart"
     </button>
     <CopyLink/>

@@ -1,4 +1,5 @@
 // The layer over the picture that takes the player's clicks and keys.
+import ../changes
 import ../session
 import ../spots { Spot, can_lift }
 import ../words
@@ -16,8 +17,14 @@ fn press(spot: Spot, pointer: PointerEvent) {
   @gesture = if can_hover(pointer) and pointer.button == 0 { :pressing(spot) } else { :idle }
 }
 
+fn choose(spot: Spot) {
+  if session.choose(spot) == :confirmed { changes.request(:play_turn) }
+}
+
 fn leave(spot: Spot) {
-  session.aim_away(spot)
+  // The question takes the pointer off its spot, but the forecast should still be the chosen
+  // move's.
+  if not changes.is_asking { session.aim_away(spot) }
   if @gesture == :pressing(spot) and can_lift(session.now, spot) {
     session.lift(spot)
     @gesture = :dragging
@@ -27,7 +34,11 @@ fn leave(spot: Spot) {
 // A drag that ends anywhere but on a marked spot puts its load back.
 pub fn release(spot: Spot?) {
   if @is_dragging {
-    if spot is not none and session.aim == spot { session.play_turn() } else { session.put_down() }
+    if spot is not none and session.aim == spot {
+      changes.request(:play_turn)
+    } else {
+      session.put_down()
+    }
   }
 
   @gesture = :idle
@@ -57,9 +68,9 @@ view Target(spot: Spot) {
       }
     }
     aria-pressed={session.held == spot}
-    on.click={session.choose(spot)}
-    on.keydown.enter.prevent={if not event.repeat { session.choose(spot) }}
-    on.keydown.space.prevent={if not event.repeat { session.choose(spot) }}
+    on.click={choose(spot)}
+    on.keydown.enter.prevent={if not event.repeat { choose(spot) }}
+    on.keydown.space.prevent={if not event.repeat { choose(spot) }}
     on.keydown={if event.key == "Tab" { session.tab_away(spot) }}
     on.keyup={if event.key == "Tab" { session.aim_at(spot) }}
     on.pointerenter={if can_hover(event) { session.aim_at(spot) }}
