@@ -10,7 +10,7 @@ import ./rules/nest { Move, Nest, Refusal }
 import ./rules/plan { Edit, Plan, plan_comes_true, unless_blocked }
 import ./rules/sun { last_turn }
 import ./saved_game { SavedGame }
-import ./spots { Spot, allowed_move, can_lift, ends_of }
+import ./spots { Spot, allowed_move, can_lift, ends_of, move_between }
 
 // `pointed` is where the player is trying what's in hand, unless that's just where a hint puts it.
 pub type Game {
@@ -143,8 +143,6 @@ pub fn Game.held(self) -> Spot? { @hand.held(@day.now()) }
 
 // Where it's being tried, whether by the player or by a hint.
 pub fn Game.aim(self) -> Spot? {
-  claim if result is some(spot) { @can_drop(spot) }
-
   if @pointed is none { @hand.hinted_spot(@day.now()) } else { @pointed }
 }
 
@@ -153,10 +151,11 @@ pub fn Game.hinted_move(self) -> Move? { @hand.hinted_move() }
 
 // The move that's being tried in place of the coming turn's, if any is.
 fn Game.tried_move(self) -> Move? {
-  claim if @aim() is none {
-    result == @hinted_move() and result is none | some(:wait)
+  claim if result is some(move) { @day.now().refusal(move) is none }
+  claim if @aim() is some(to) {
+    @held() is some(from) and result is some(move) and move_between(@day.now(), from, to) == move
   } else {
-    result is not none and result == allowed_move(@day.now(), @held(), @aim())
+    result == @hinted_move() and (result is none or (result == :wait and @held() is none))
   }
 
   if @pointed is none { @hinted_move() } else { allowed_move(@day.now(), @held(), @pointed) }
