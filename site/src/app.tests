@@ -1,8 +1,19 @@
 import test_tabs { BrowserTab, css, open_tab, wait }
 import ./testing/games { queen_link }
-import ./testing/readings { turns_played }
+import ./testing/readings { turns_played, verdict }
+import ./testing/steps { run_out_the_day }
 
 with test_tabs
+
+test "the first game in README.md goes as it says" {
+  tab = open_tab("/?nest=1")
+  tab.click("Pip in the West porch")
+  tab.hover("Attic")
+  expect verdict(tab) == "All hatch together on turn 5!"
+  tab.click("Attic")
+  run_out_the_day(tab)
+  expect tab.is_visible("All 3 hatched together on turn 5!")
+}
 
 test "the picture shows each temperature, flow and larva, with its forecast" {
   tab = open_tab("/")
